@@ -1,0 +1,14 @@
+# Notes
+
+## Open questions about the spec
+- Can one piece span several layers? Here it can't: a piece lies on one layer, and layers don't affect each other.
+- What does a piece rotate around? Here the top left corner of its bounding box stays put, as in an inventory. A game with its own pivots works out the new pose, and moves the piece there.
+- Do simultaneous moves need a clear path? Here only the destinations count, so two pieces can trade places. Pushing and settling slide, and never pass through anything.
+
+## Rules that must always hold
+1. No two pieces ever share a cell on the same layer, and no piece lies on a blocked cell or over the edge.
+2. Looking up by cell and looking up by piece always agree.
+3. A push moves exactly the pieces that it forces, by one cell each, or moves nothing and names the obstacle.
+4. A placement or a move is refused only if something is really in the way, and a refused call changes nothing. Simultaneous moves all happen, or none does.
+5. Settling ends where repeated pushes would, with nothing left that can be pushed that way.
+6. A piece keeps its shape and its value until it's removed, and its id never comes to mean another piece.
