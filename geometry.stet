@@ -1,0 +1,22 @@
+// Positions and rotations. x grows to the right and y grows downward.
+
+must only panic explicitly
+
+// One square of a shape.
+pub data Point { x: Int, y: Int }
+
+pub fn Point.new(x: Int, y: Int) -> Point { Point { x, y } }
+
+// One square of a grid, on one layer. Any numbers will do, since a grid says what's outside it.
+pub data Cell { x: Int, y: Int, layer: Int = 0 }
+
+pub fn Cell.new(x: Int, y: Int, layer: Int = 0) -> Cell { Cell { x, y, layer } }
+
+pub type Rotation = unturned | clockwise | half_turn | counterclockwise
+
+// Where a shape lies. x and y are the top left corner of its bounding box, after the rotation.
+pub data Pose { x: Int, y: Int, layer: Int = 0, rotation: Rotation = :unturned }
+
+pub fn Pose.new(x: Int, y: Int, layer: Int = 0, rotation: Rotation = :unturned) -> Pose {
+  Pose { x, y, layer, rotation }
+}

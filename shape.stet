@@ -1,0 +1,92 @@
+// The squares that a piece covers, and where a pose puts them.
+
+must only panic explicitly
+
+import ./geometry { Point, Rotation }
+
+// One or more squares, which needn't touch. They're kept in reading order, with no repeats and no
+// empty margin, so two shapes are equal if they look the same.
+pub type Shape {
+  pub readonly points: List<Point>,
+  pub readonly width: Size,
+  pub readonly height: Size,
+}
+  claim @points.size > 0
+  claim every point in @points { 0 <= point.x < @width and 0 <= point.y < @height }
+
+Shape is Equal
+
+// A shape is too_large if its width or height doesn't fit in a Size.
+pub type ShapeError = empty | too_large | unknown_mark(Char)
+
+ShapeError is Shown {
+  fn text(self) -> Text {
+    match self {
+      :empty => "a shape needs at least one square"
+      :too_large => "a shape can't be more than 2^56 squares across"
+      :unknown_mark(mark) => "a shape is drawn with '#', '.' and spaces, and not with '{mark}'"
+    }
+  }
+}
+
+// Makes a shape from squares in any order. Only their positions relative to each other matter.
+pub fn Shape.of(points: [Point]) -> Shape fails ShapeError {
+  (left, width) = span(points.map(point => point.x))
+  (top, height) = span(points.map(point => point.y))
+  var squares = points.map(point => Point(point.x - left, point.y - top))
+  squares.sort_by(point => (point.y, point.x))
+  squares.dedup()
+  Shape { points: squares, width, height }
+}
+
+// Returns the least of some numbers, and the length of the range that holds them all.
+fn span(numbers: [Int]) -> (Int, Size) fails ShapeError {
+  least = numbers.min() else fail :empty
+  greatest = numbers.max() else fail :empty
+  (least, Size.of(i128(greatest) - least + 1) else fail :too_large)
+}
+
+// Reads a picture such as "##\n#.", in which # is a square, and a dot or a space is a gap.
+pub fn Shape.parse(picture: Str) -> Shape fails ShapeError {
+  var points = List<Point>()
+  for y, line in picture.lines() {
+    for x, mark in line.char_list() {
+      match mark {
+        '#' => points.push(Point(x, y))
+        '.' | ' ' => {}
+        else => fail :unknown_mark(mark)
+      }
+    }
+  }
+
+  Shape.of(points)
+}
+
+pub fn Shape.rectangle(width: Int, height: Int) -> Shape fails ShapeError {
+  if width < 1 or height < 1 { fail :empty }
+  if Size.of(width) is none or Size.of(height) is none { fail :too_large }
+  var points = List<Point>()
+  for y in 0..height {
+    for x in 0..width { points.push(Point(x, y)) }
+  }
+
+  Shape.of(points)
+}
+
+pub fn Shape.rotated(self, rotation: Rotation) -> Shape {
+  Shape.of(@points.map(point => @turn(point, rotation))) catch _ {
+    panic("rotating a shape keeps its squares, and the lengths of its sides")
+  }
+}
+
+// Returns where a square ends up, measured from the corner of the rotated bounding box.
+fn Shape.turn(self, point: Point, rotation: Rotation) -> Point {
+  require 0 <= point.x < @width and 0 <= point.y < @height
+
+  match rotation {
+    :unturned => point
+    :clockwise => Point(@height - 1 - point.y, point.x)
+    :half_turn => Point(@width - 1 - point.x, @height - 1 - point.y)
+    :counterclockwise => Point(point.y, @width - 1 - point.x)
+  }
+}

@@ -1,0 +1,41 @@
+test "a picture, a list of squares and a rectangle can make the same shape" {
+  bar = Shape.rectangle(2, 1)
+  expect bar.points == [Point(0, 0), Point(1, 0)] and bar.width == 2 and bar.height == 1
+  expect Shape.parse("##") == bar
+  expect Shape.parse("....\r\n .##.\n\n") == bar
+  expect Shape.of([Point(-4, 7), Point(-5, 7), Point(-4, 7)]) == bar
+}
+
+test "a shape can have holes and separate parts" {
+  expect Shape.parse("###\n#.#\n###").points.size == 8
+  expect Shape.parse("#\n\n..#").points == [Point(0, 0), Point(2, 2)]
+}
+
+test "a bad shape is refused" {
+  expect Shape.parse(each("", "..\n ")) fails :empty
+  expect Shape.of([]) fails :empty
+  expect Shape.rectangle(each(0, -1), 3) fails :empty
+  expect Shape.rectangle(3, 0) fails :empty
+  expect Shape.parse("#é") fails :unknown_mark('é')
+  expect Shape.rectangle(1, Int.max_value()) fails :too_large
+  expect Shape.of([Point(Int.min_value(), 0), Point(Int.max_value(), 0)]) fails :too_large
+}
+
+test "squares can be given at the ends of Int's range" {
+  expect Shape.of([Point(Int.min_value(), Int.max_value())]) == Shape.parse("#")
+}
+
+test "an L turns each way" {
+  ell = Shape.parse("#.\n#.\n##")
+  expect ell.rotated(:unturned) == ell
+  expect ell.rotated(:clockwise) == Shape.parse("###\n#..")
+  expect ell.rotated(:half_turn) == Shape.parse("##\n.#\n.#")
+  expect ell.rotated(:counterclockwise) == Shape.parse("..#\n###")
+}
+
+test "four quarter turns bring any shape back" (first: (i8, i8), others: List<(i8, i8)>) {
+  shape = Shape.of(([first] + others).map(((x, y)) => Point(x, y)))
+  var turned = copy shape
+  for _ in 0..4 { turned = turned.rotated(:clockwise) }
+  expect turned == shape
+}
