@@ -2,10 +2,25 @@
 
 must only panic explicitly
 
-import ./geometry { Cell }
+import ./geometry { Cell, Pose }
+import ./shape { Shape }
+
+// Refers to a piece. A grid numbers its pieces from 0 as they're placed, and never reuses a number.
+// Nothing ties an id to one grid, so use it only with the grid that it came from, or a copy of
+// that.
+pub type PieceId { pub readonly number: Int }
+
+PieceId is Equal
+PieceId is Ordered
+
+PieceId is Shown {
+  fn text(self) -> Text { "piece {@number}" }
+}
+
+internal fn PieceId.new(number: Int) -> PieceId { PieceId { number } }
 
 // What's in a cell.
-pub type Occupant = empty | outside | blocked
+pub type Occupant = empty | outside | blocked | piece(PieceId)
 
 // A grid needs at least one column, row and layer, and has to fit in a List.
 pub data BadSize { width: Int, height: Int, layers: Int }
@@ -15,8 +30,6 @@ BadSize is Shown {
     "a grid can't be {@width} by {@height} with {@layers} layers"
   }
 }
-
-const max_list_size = 1 << 48
 
 // The cells are stored row by row, one layer after another.
 internal type Board {
@@ -29,7 +42,7 @@ internal type Board {
   claim every occupant in @cells { occupant != :outside }
 
 internal fn Board.new(width: Int, height: Int, layers: Int) -> Board fails BadSize {
-  claim fails == (min(width, min(height, layers)) < 1 or layers * height * width > max_list_size)
+  claim fails == (min(width, min(height, layers)) < 1 or layers * height * width > Size.max_items())
   claim if succeeds {
     result.width == width and result.height == height and result.layers == layers
   }
@@ -46,7 +59,7 @@ fn cell_count(width: Int, height: Int, layers: Int) -> Int? {
   if width < 1 or height < 1 or layers < 1 { return none }
   rows = try layers.checked_mul(height)
   count = try rows.checked_mul(width)
-  if count <= max_list_size { count } else { none }
+  if count <= Size.max_items() { count } else { none }
 }
 
 internal fn Board.contains(self, cell: Cell) -> Bool {
@@ -69,6 +82,16 @@ internal fn Board.set(edit self, cell: Cell, occupant: Occupant) {
   @cells[@index(cell)] = occupant
 }
 
+internal fn Board.fill(edit self, cells: [Cell], occupant: Occupant) {
+  proved require occupant != :outside and every cell in cells { @contains(cell) }
+  claim @has_size_of(old self)
+  claim every cell: Cell {
+    @at(cell) == if cells.has(cell) { occupant } else { (old self).at(cell) }
+  }
+
+  for cell in cells { @set(cell, occupant) }
+}
+
 fn Board.index(self, cell: Cell) -> Size {
   proved require @contains(cell)
   claim result < @cells.size
@@ -78,4 +101,14 @@ fn Board.index(self, cell: Cell) -> Size {
 
 internal spec fn Board.has_size_of(self, other: Board) -> Bool {
   @width == other.width and @height == other.height and @layers == other.layers
+}
+
+// Whether two boards have the same edges and blocked cells.
+internal spec fn Board.has_walls_of(self, other: Board) -> Bool {
+  @has_size_of(other)
+    and every cell: Cell { (@at(cell) == :blocked) == (other.at(cell) == :blocked) }
+}
+
+internal spec fn Board.holds(self, shape: Shape, pose: Pose) -> Bool {
+  shape.is_within(pose, @width, @height, @layers)
 }

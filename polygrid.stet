@@ -11,27 +11,62 @@ import ./shape as shapes
 pub type BadSize = boards.BadSize
 pub type Cell = geometry.Cell
 pub type Occupant = boards.Occupant
+pub type PieceId = boards.PieceId
 pub type Point = geometry.Point
 pub type Pose = geometry.Pose
 pub type Rotation = geometry.Rotation
 pub type Shape = shapes.Shape
 pub type ShapeError = shapes.ShapeError
 
-pub type Grid { board: Board }
+// A shape, and where it lies.
+pub type Piece { pub readonly shape: Shape, pub readonly pose: Pose }
+  claim @pose.x <= Size.largest() and @pose.y <= Size.largest()
+
+Piece is Equal
+
+pub fn Piece.cells(self) -> List<Cell> {
+  claim every cell: Cell { result.has(cell) == @covers(cell) }
+
+  @shape.cells(@pose)
+}
+
+pub spec fn Piece.covers(self, cell: Cell) -> Bool { @shape.covers(@pose, cell) }
+
+// Holds pieces that each carry a T.
+pub type Grid<T: Owned> {
+  board: Board,
+  pieces: Map<PieceId, Piece> = Map(),
+  values: Map<PieceId, T> = Map(),
+  next_number: Int = 0,
+}
+  // A cell names a piece exactly when that piece covers it. Since a cell names just one, no two
+  // pieces overlap.
+  claim every id, piece in @pieces {
+    every cell: Cell { (@board.at(cell) == :piece(id)) == piece.covers(cell) }
+  }
+  claim every cell: Cell {
+    if @board.at(cell) is :piece(id) { @pieces.has(id) }
+  }
+  claim every _, piece in @pieces { @board.holds(piece.shape, piece.pose) }
+  claim every id: PieceId { @values.has(id) == @pieces.has(id) }
+  claim every id, _ in @pieces { id.number < @next_number }
+  claim every pub method except [value] { @next_number >= old @next_number }
 
 // Something that's in the way.
-pub type Obstacle = edge
+pub type Obstacle = edge | blocked(Cell) | piece(PieceId)
 
 Obstacle is Shown {
   fn text(self) -> Text {
     match self {
       :edge => "the edge of the grid is in the way"
+      :blocked(cell) => "cell ({cell.x}, {cell.y}) is blocked on layer {cell.layer}"
+      :piece(id) => "{id} is in the way"
     }
   }
 }
 
 // Makes an empty grid. Memory for all of its cells is allocated at once.
-pub fn Grid.new(width: Int, height: Int, layers: Int = 1) -> Grid fails BadSize {
+pub fn Grid.new(width: Int, height: Int, layers: Int = 1) -> Grid<T> fails BadSize {
   claim if succeeds {
     every cell: Cell {
       is_inside = 0 <= cell.x < width and 0 <= cell.y < height and 0 <= cell.layer < layers
@@ -46,7 +81,96 @@ pub fn Grid.width(self) -> Size { @board.width }
 pub fn Grid.height(self) -> Size { @board.height }
 pub fn Grid.layers(self) -> Size { @board.layers }
 
+// The number of pieces.
+pub fn Grid.count(self) -> Size { @pieces.size }
+
+// Returns the ids of all the pieces, in the order they were placed.
+pub fn Grid.ids(self) -> List<PieceId> {
+  claim every id: PieceId { result.has(id) == (@piece(id) is not none) }
+
+  @pieces.keys().sorted()
+}
+
 pub fn Grid.at(self, cell: Cell) -> Occupant { @board.at(cell) }
+
+pub fn Grid.piece(self, id: PieceId) -> read Piece? { @pieces.get(id) }
+
+// Returns the value itself, so "if edit grid.value(id) is some(value)" can change it in place.
+pub fn Grid.value(self, id: PieceId) -> edit T? { @values.get(id) }
+
+// Returns all that keeps a shape from being placed in a pose, with each obstacle listed once.
+pub fn Grid.obstacles(self, shape: Shape, pose: Pose) -> List<Obstacle> {
+  claim result.is_empty() == @has_room(shape, pose)
+  claim every obstacle: Obstacle {
+    result.has(obstacle) == @is_in_the_way(obstacle, shape, pose)
+  }
+
+  // Such a shape is wholly outside, and its cells' coordinates could overflow.
+  if pose.x >= @width() or pose.y >= @height() { return [:edge] }
+  var found = Set<Obstacle>()
+  cells = shape.cells(pose)
+  for at, cell in cells {
+    invariant every obstacle: Obstacle {
+      found.has(obstacle) == any done in cells[..at] { @obstacle_at(done) == obstacle }
+    }
+
+    if @obstacle_at(cell) is some(obstacle) { found.add(obstacle) }
+  }
+
+  prove @board.holds(shape, pose) == every cell in cells { @board.contains(cell) }
+  prove every cell in cells {
+    if @obstacle_at(cell) is some(obstacle) { found.has(obstacle) }
+  }
+
+  found.into_list()
+}
+
+fn Grid.obstacle_at(self, cell: Cell) -> Obstacle? {
+  match @at(cell) {
+    :empty => none
+    :outside => :edge
+    :blocked => :blocked(cell)
+    :piece(id) => :piece(id)
+  }
+}
+
+// Adds a piece, or fails with the first of its obstacles.
+pub fn Grid.place(edit self, take shape: Shape, pose: Pose, take value: T) -> PieceId
+    fails Obstacle {
+  claim succeeds == (old self).has_room(old shape, pose)
+  claim if fails obstacle {
+    identical(self, old self) and @is_in_the_way(obstacle, old shape, pose)
+  }
+
+  claim if succeeds {
+    result.number == old @next_number
+      and (old self).piece(result) is none
+      and @piece(result) is some(piece)
+      and piece.shape == old shape
+      and piece.pose == pose
+      and identical(@value(result), some(old value))
+      and @is_same_except(old self, result)
+  }
+
+  if @obstacles(shape, pose).first() is some(obstacle) { fail obstacle }
+  id = PieceId(@next_number)
+  piece = Piece { shape, pose }
+  @next_number += 1
+  @board.fill(piece.cells(), :piece(id))
+  @pieces[id] = piece
+  @values[id] = value
+  id
+}
+
+// Takes a piece off the grid and returns its value, or returns none if it isn't there.
+pub fn Grid.remove(edit self, id: PieceId) -> T? {
+  claim identical(result, (old self).value(id))
+  claim @piece(id) is none and @is_same_except(old self, id)
+
+  piece = try @pieces.swap_remove(id)
+  @board.fill(piece.cells(), :empty)
+  @values.swap_remove(id)
+}
 
 // Keeps pieces out of one cell of one layer. It may be blocked already.
 pub fn Grid.block(edit self, cell: Cell) fails Obstacle {
@@ -57,6 +181,7 @@ pub fn Grid.block(edit self, cell: Cell) fails Obstacle {
   match @at(cell) {
     :empty | :blocked => @board.set(cell, :blocked)
     :outside => fail :edge
+    :piece(id) => fail :piece(id)
   }
 }
 
@@ -66,4 +191,28 @@ pub fn Grid.unblock(edit self, cell: Cell) {
   claim every other: Cell { other == cell or @at(other) == (old self).at(other) }
 
   if @at(cell) == :blocked { @board.set(cell, :empty) }
+}
+
+// The claims are written in terms of these definitions, which are never compiled.
+
+pub spec fn Grid.has_room(self, shape: Shape, pose: Pose) -> Bool {
+  @board.holds(shape, pose) and every cell: Cell {
+    if shape.covers(pose, cell) { @at(cell) == :empty }
+  }
+}
+
+pub spec fn Grid.is_in_the_way(self, obstacle: Obstacle, shape: Shape, pose: Pose) -> Bool {
+  match obstacle {
+    :edge => not @board.holds(shape, pose)
+    :blocked(cell) => shape.covers(pose, cell) and @at(cell) == :blocked
+    :piece(id) => any cell: Cell { shape.covers(pose, cell) and @at(cell) == :piece(id) }
+  }
+}
+
+// Whether two grids differ in at most one piece.
+pub spec fn Grid.is_same_except(self, before: Grid<T>, changed: PieceId) -> Bool {
+  @board.has_walls_of(before.board) and every id: PieceId {
+    id == changed
+      or (identical(@piece(id), before.piece(id)) and identical(@value(id), before.value(id)))
+  }
 }

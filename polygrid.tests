@@ -1,28 +1,79 @@
 test "a new grid is empty, and ends at its edges" {
-  grid = Grid(3, 2, layers: 2)
+  grid = Grid<Text>(3, 2, layers: 2)
   expect (grid.width(), grid.height(), grid.layers()) == (3, 2, 2)
   expect grid.at(Cell(each(0..3), each(0..2), each(0..2))) == :empty
 }
 
 test "any cell beyond an edge is outside" {
-  grid = Grid(3, 3, layers: 3)
+  grid = Grid<Text>(3, 3, layers: 3)
   far = each(-1, 3, Int.min_value(), Int.max_value())
   expect grid.at(each(Cell(far, 0), Cell(0, far), Cell(0, 0, far))) == :outside
 }
 
 test "an impossible size is refused" {
   bad = each(0, -1, 1 << 47, Int.max_value())
-  expect Grid(bad, 2, 2) fails BadSize { .. }
-  expect Grid(2, bad, 2) fails BadSize { .. }
-  expect Grid(2, 2, bad) fails BadSize { .. }
+  expect Grid<Text>(bad, 2, 2) fails BadSize { .. }
+  expect Grid<Text>(2, bad, 2) fails BadSize { .. }
+  expect Grid<Text>(2, 2, bad) fails BadSize { .. }
 }
 
 test "a cell is blocked on one layer, until it's unblocked" {
-  var grid = Grid(2, 2, layers: 2)
+  var grid = Grid<Text>(2, 2, layers: 2)
   grid.block(Cell(1, 0))
   grid.block(Cell(1, 0))
   expect grid.at(Cell(1, 0)) == :blocked and grid.at(Cell(1, 0, layer: 1)) == :empty
   expect grid.block(Cell(2, 0)) fails :edge
   grid.unblock(Cell(1, 0))
   expect grid.at(Cell(1, 0)) == :empty
+}
+
+test "a piece is found by its cells and by its id, until it's removed" {
+  var grid = Grid<Text>(4, 4)
+  ell = Shape.parse("#.\n#.\n##")
+  axe = grid.place(ell, Pose(1, 2, rotation: :clockwise), "axe")
+  piece = grid.piece(axe) else panic("it was just placed")
+  expect piece.shape == ell
+  expect Set.of(piece.cells()) == Set.of([Cell(1, 2), Cell(2, 2), Cell(3, 2), Cell(1, 3)])
+  expect piece.cells().all(cell => grid.at(cell) == :piece(axe))
+  expect grid.at(Cell(2, 3)) == :empty and grid.count() == 1
+
+  if edit grid.value(axe) is some(name) { name.add(" +1") }
+  expect grid.remove(axe) == "axe +1"
+  expect grid.at(Cell(1, 2)) == :empty and grid.count() == 0
+  expect grid.piece(axe) is none and grid.value(axe) is none and grid.remove(axe) is none
+}
+
+test "a piece fits in another's hole, and above it on another layer" {
+  var grid = Grid<Text>(3, 3, layers: 2)
+  ring = grid.place(Shape.parse("###\n#.#\n###"), Pose(0, 0), "ring")
+  gem = grid.place(Shape.parse("#"), Pose(1, 1), "gem")
+  lid = grid.place(Shape.rectangle(3, 3), Pose(0, 0, layer: 1), "lid")
+  expect grid.at(Cell(1, 1)) == :piece(gem) and grid.at(Cell(1, 1, layer: 1)) == :piece(lid)
+  expect grid.block(Cell(0, 0)) fails :piece(ring)
+}
+
+test "every obstacle to a placement is named once" {
+  var grid = Grid<Text>(3, 1)
+  rope = grid.place(Shape.parse("##"), Pose(0, 0), "rope")
+  grid.block(Cell(2, 0))
+  pole = Shape.parse("#####")
+  expect grid.obstacles(pole, Pose(0, 0)) == [:piece(rope), :blocked(Cell(2, 0)), :edge]
+  expect grid.place(pole, Pose(0, 0), "pole") fails :piece(rope)
+  expect grid.ids() == [rope]
+}
+
+test "a pose far outside is refused, and doesn't overflow" {
+  var grid = Grid<Text>(3, 3)
+  far = each(Int.min_value(), Int.max_value())
+  pose = each(Pose(far, 0), Pose(0, far), Pose(0, 0, far))
+  expect grid.place(Shape.rectangle(2, 2), pose, "crate") fails :edge
+}
+
+test "ids stay in order, and a removed one isn't reused" {
+  var grid = Grid<Int>(3, 1)
+  dot = Shape.parse("#")
+  [a, b, c] = [0, 1, 2].map(x => grid.place(dot, Pose(x, 0), x)) else panic("three were placed")
+  _ = grid.remove(a)
+  d = grid.place(dot, Pose(0, 0), 3)
+  expect grid.ids() == [b, c, d] and grid.value(a) is none
 }

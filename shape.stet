@@ -2,7 +2,7 @@
 
 must only panic explicitly
 
-import ./geometry { Point, Rotation }
+import ./geometry { Cell, Point, Pose, Rotation }
 
 // One or more squares, which needn't touch. They're kept in reading order, with no repeats and no
 // empty margin, so two shapes are equal if they look the same.
@@ -79,6 +79,19 @@ pub fn Shape.rotated(self, rotation: Rotation) -> Shape {
   }
 }
 
+// Returns the cells that the shape covers in a pose.
+internal fn Shape.cells(self, pose: Pose) -> List<Cell> {
+  proved require pose.x <= Size.largest() and pose.y <= Size.largest()
+  claim every cell: Cell { result.has(cell) == @covers(pose, cell) }
+  claim result.size == @points.size
+  claim every i, point in @points { @lands_on(pose, point, result[i]) }
+
+  @points.map(point => {
+    turned = @turn(point, pose.rotation)
+    Cell(pose.x + turned.x, pose.y + turned.y, pose.layer)
+  })
+}
+
 // Returns where a square ends up, measured from the corner of the rotated bounding box.
 fn Shape.turn(self, point: Point, rotation: Rotation) -> Point {
   require 0 <= point.x < @width and 0 <= point.y < @height
@@ -88,5 +101,40 @@ fn Shape.turn(self, point: Point, rotation: Rotation) -> Point {
     :clockwise => Point(@height - 1 - point.y, point.x)
     :half_turn => Point(@width - 1 - point.x, @height - 1 - point.y)
     :counterclockwise => Point(point.y, @width - 1 - point.x)
+  }
+}
+
+// The claims are written in terms of these definitions, which are never compiled.
+
+pub spec fn Shape.covers(self, pose: Pose, cell: Cell) -> Bool {
+  any point in @points { @lands_on(pose, point, cell) }
+}
+
+internal spec fn Shape.lands_on(self, pose: Pose, point: Point, cell: Cell) -> Bool {
+  cell.x == @column(pose, point) and cell.y == @row(pose, point) and cell.layer == pose.layer
+}
+
+// Whether all of the shape is within a grid of this size.
+internal spec fn Shape.is_within(self, pose: Pose, width: Int, height: Int, layers: Int) -> Bool {
+  0 <= pose.layer < layers and every point in @points {
+    0 <= @column(pose, point) < width and 0 <= @row(pose, point) < height
+  }
+}
+
+spec fn Shape.column(self, pose: Pose, point: Point) -> Int {
+  pose.x + match pose.rotation {
+    :unturned => point.x
+    :clockwise => @height - 1 - point.y
+    :half_turn => @width - 1 - point.x
+    :counterclockwise => point.y
+  }
+}
+
+spec fn Shape.row(self, pose: Pose, point: Point) -> Int {
+  pose.y + match pose.rotation {
+    :unturned => point.y
+    :clockwise => point.x
+    :half_turn => @height - 1 - point.y
+    :counterclockwise => @width - 1 - point.x
   }
 }
