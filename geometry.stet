@@ -12,7 +12,13 @@ pub data Cell { x: Int, y: Int, layer: Int = 0 }
 
 pub fn Cell.new(x: Int, y: Int, layer: Int = 0) -> Cell { Cell { x, y, layer } }
 
+// Each case is a quarter turn clockwise from the one before.
 pub type Rotation = unturned | clockwise | half_turn | counterclockwise
+
+// Returns the rotation that this one and then another add up to.
+pub fn Rotation.plus(self, other: Rotation) -> Rotation {
+  Rotation.all[(Int(self) + Int(other)) % 4]
+}
 
 // Where a shape lies. x and y are the top left corner of its bounding box, after the rotation.
 pub data Pose { x: Int, y: Int, layer: Int = 0, rotation: Rotation = :unturned }

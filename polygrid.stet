@@ -4,6 +4,8 @@ pub module
 
 must only panic explicitly
 
+part moving
+
 import ./board as boards { Board }
 import ./geometry
 import ./shape as shapes

@@ -39,3 +39,9 @@ test "four quarter turns bring any shape back" (first: (i8, i8), others: List<(i
   for _ in 0..4 { turned = turned.rotated(:clockwise) }
   expect turned == shape
 }
+
+test "two rotations add up" {
+  ell = Shape.parse("#.\n#.\n##")
+  (first, second) = (each(Rotation.all), each(Rotation.all))
+  expect ell.rotated(first).rotated(second) == ell.rotated(first.plus(second))
+}
