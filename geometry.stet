@@ -12,6 +12,20 @@ pub data Cell { x: Int, y: Int, layer: Int = 0 }
 
 pub fn Cell.new(x: Int, y: Int, layer: Int = 0) -> Cell { Cell { x, y, layer } }
 
+pub table Direction | dx: i8 | dy: i8 {
+  up                | 0      | -1
+  down              | 0      | 1
+  left              | -1     | 0
+  right             | 1      | 0
+}
+
+// Returns the next cell that way, on the same layer.
+internal fn Cell.step(self, direction: Direction) -> Cell {
+  proved require 0 <= @x <= Size.largest() and 0 <= @y <= Size.largest()
+
+  Cell(@x + direction.dx, @y + direction.dy, @layer)
+}
+
 // Each case is a quarter turn clockwise from the one before.
 pub type Rotation = unturned | clockwise | half_turn | counterclockwise
 
@@ -25,4 +39,10 @@ pub data Pose { x: Int, y: Int, layer: Int = 0, rotation: Rotation = :unturned }
 
 pub fn Pose.new(x: Int, y: Int, layer: Int = 0, rotation: Rotation = :unturned) -> Pose {
   Pose { x, y, layer, rotation }
+}
+
+internal fn Pose.slid(self, direction: Direction, distance: Size) -> Pose {
+  proved require -Size.largest() <= @x <= Size.largest() and -Size.largest() <= @y <= Size.largest()
+
+  Pose { ..self, x: @x + distance * direction.dx, y: @y + distance * direction.dy }
 }

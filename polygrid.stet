@@ -4,7 +4,7 @@ pub module
 
 must only panic explicitly
 
-part moving
+part moving, pushing, proofs/pushing
 
 import ./board as boards { Board }
 import ./geometry
@@ -12,6 +12,7 @@ import ./shape as shapes
 
 pub type BadSize = boards.BadSize
 pub type Cell = geometry.Cell
+pub type Direction = geometry.Direction
 pub type Occupant = boards.Occupant
 pub type PieceId = boards.PieceId
 pub type Point = geometry.Point

@@ -121,7 +121,7 @@ internal spec fn Shape.is_within(self, pose: Pose, width: Int, height: Int, laye
   }
 }
 
-spec fn Shape.column(self, pose: Pose, point: Point) -> Int {
+internal spec fn Shape.column(self, pose: Pose, point: Point) -> Int {
   pose.x + match pose.rotation {
     :unturned => point.x
     :clockwise => @height - 1 - point.y
@@ -130,7 +130,7 @@ spec fn Shape.column(self, pose: Pose, point: Point) -> Int {
   }
 }
 
-spec fn Shape.row(self, pose: Pose, point: Point) -> Int {
+internal spec fn Shape.row(self, pose: Pose, point: Point) -> Int {
   pose.y + match pose.rotation {
     :unturned => point.y
     :clockwise => point.x

@@ -1,0 +1,66 @@
+// Lemmas for the claims in pushing.stet.
+
+part of polygrid
+
+// A group that can slide lands on nothing, so a push needn't check its moves.
+proof fn group_has_room<T: Owned>(
+  grid: Grid<T>,
+  group: [PieceId],
+  direction: Direction,
+  moves: Map<PieceId, Pose>,
+) {
+  require grid.can_slide(group, direction)
+  require every id: PieceId { moves.has(id) == group.has(id) }
+  require every id, to in moves { is_slid(to, grid.pieces[id].pose, direction, 1) }
+  claim grid.allows(moves)
+
+  prove every id, to in moves { grid.board.holds(grid.pieces[id].shape, to) } by {
+    prove every point in grid.pieces[id].shape.points {
+      0 <= grid.pieces[id].shape.column(to, point) < grid.width()
+        and 0 <= grid.pieces[id].shape.row(to, point) < grid.height()
+    } by {
+      square_steps(grid, id, direction, to, point)
+    }
+  }
+
+  prove every id, to in moves {
+    every cell: Cell {
+      if grid.pieces[id].shape.covers(to, cell) { grid.steps_onto(id, direction, cell) }
+    }
+  } by {
+    prove every point in grid.pieces[id].shape.points {
+      any from: Cell {
+        grid.at(from) == :piece(id)
+          and grid.pieces[id].shape.lands_on(to, point, from.step(direction))
+      }
+    } by {
+      square_steps(grid, id, direction, to, point)
+    }
+  }
+}
+
+spec fn Grid.steps_onto(self, id: PieceId, direction: Direction, cell: Cell) -> Bool {
+  any from: Cell { @at(from) == :piece(id) and from.step(direction) == cell }
+}
+
+// When a piece slides, each of its squares lands one step from a cell that the piece was on.
+proof fn square_steps<T: Owned>(
+  grid: Grid<T>,
+  id: PieceId,
+  direction: Direction,
+  to: Pose,
+  point: Point,
+) {
+  require grid.pieces.has(id) and grid.pieces[id].shape.points.has(point)
+  require is_slid(to, grid.pieces[id].pose, direction, 1)
+  claim any from: Cell {
+    grid.at(from) == :piece(id) and grid.pieces[id].shape.lands_on(to, point, from.step(direction))
+  }
+
+  shape = grid.pieces[id].shape
+  pose = grid.pieces[id].pose
+  from = Cell { x: shape.column(pose, point), y: shape.row(pose, point), layer: pose.layer }
+  prove shape.lands_on(pose, point, from)
+  prove grid.at(from) == :piece(id)
+  prove shape.lands_on(to, point, from.step(direction))
+}

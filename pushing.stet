@@ -1,0 +1,183 @@
+// Sliding a piece by one cell, along with everything in its way.
+
+part of polygrid
+
+// Pushes a piece one cell, and returns the pieces that moved, as push_group lists them.
+pub fn Grid.push(edit self, id: PieceId, direction: Direction) -> List<PieceId>
+    fails Stuck | NoSuchPiece {
+  // The pieces that the push forces move by one cell, and nothing else changes.
+  claim if succeeds {
+    @has_contents_of(old self) and every other: PieceId {
+      result.has(other) == (old self).forces(id, direction, other)
+        and @has_slid(old self, other, direction, if result.has(other) { 1 } else { 0 })
+    }
+  }
+
+  // Or else nothing moves, because one of those pieces is right up against the obstacle.
+  claim if fails { identical(self, old self) }
+  claim if fails Stuck { piece, obstacle } {
+    @forces(id, direction, piece) and @is_up_against(piece, direction, obstacle)
+  }
+
+  claim (fails NoSuchPiece) == ((old self).piece(id) is none)
+
+  group = @push_group(id, direction)
+  var moves = Map<PieceId, Pose>()
+  for at, member in group {
+    invariant every other: PieceId { moves.has(other) == group[..at].has(other) }
+    invariant every other, to in moves { is_slid(to, @pieces[other].pose, direction, 1) }
+
+    moves[member] = @pieces[member].pose.slid(direction, 1)
+  }
+
+  proof group_has_room(self, group, direction, moves)
+  @apply(moves)
+  group
+}
+
+// Returns the pieces that a push would move, or fails just as push would. The pushed piece comes
+// first, and each of the others comes after one that pushes it.
+pub fn Grid.push_group(self, id: PieceId, direction: Direction) -> List<PieceId>
+    fails Stuck | NoSuchPiece {
+  claim if succeeds {
+    @can_slide(result, direction)
+      and every other: PieceId { result.has(other) == @forces(id, direction, other) }
+  }
+
+  claim if fails Stuck { piece, obstacle } {
+    @forces(id, direction, piece) and @is_up_against(piece, direction, obstacle)
+  }
+
+  claim (fails NoSuchPiece) == (@piece(id) is none)
+
+  if not @pieces.has(id) { fail NoSuchPiece { id } }
+  var group: List<PieceId> = [id], members = Set.of([id]), next = 0
+  while next < group.size {
+    invariant 0 <= next <= group.size and group.has(id)
+    invariant every other: PieceId { members.has(other) == group.has(other) }
+    invariant every member in group { @pieces.has(member) and @forces(id, direction, member) }
+    invariant every member in group[..next] { @has_way(member, direction, group) }
+
+    spec before = group
+    ahead = @pieces_ahead(group[next], direction)
+    for other in ahead {
+      if members.add(other) { group.push(other) }
+    }
+
+    prove before.is_prefix_of(group)
+    prove every other: PieceId {
+      if before.has(other) or ahead.has(other) { group.has(other) }
+    }
+
+    prove every member in before[..next] { @has_way(member, direction, group) }
+    prove @has_way(before[next], direction, group)
+    next += 1
+  }
+
+  group
+}
+
+// Returns the piece that's just ahead of each of a piece's cells, where that's a different one.
+// Fails if the edge or a blocked cell is.
+fn Grid.pieces_ahead(self, id: PieceId, direction: Direction) -> List<PieceId> fails Stuck {
+  proved require @pieces.has(id)
+  claim if succeeds { @has_way(id, direction, result) }
+  claim if succeeds {
+    every other in result { @is_up_against_piece(id, direction, other) }
+  }
+
+  claim if fails Stuck { piece, obstacle } {
+    piece == id and @is_up_against(id, direction, obstacle)
+  }
+
+  var ahead = List<PieceId>()
+  cells = @pieces[id].cells()
+  for at, cell in cells {
+    invariant every done in cells[..at] { @is_passable(done.step(direction), id, ahead) }
+
+    obstacle = @obstacle_at(cell.step(direction)) else continue
+    :piece(other) = obstacle else fail Stuck { piece: id, obstacle }
+    if other != id { ahead.push(other) }
+  }
+
+  ahead
+}
+
+// The claims are written in terms of these definitions, which are never compiled.
+
+// Whether pushing one piece forces another to move. It does if the other is in every group that has
+// the pushed piece, and that leaves none of its members' neighbors ahead behind.
+pub spec fn Grid.forces(self, pushed: PieceId, direction: Direction, other: PieceId) -> Bool {
+  every group: List<PieceId> {
+    if group.has(pushed) and @is_closed(group, direction) { group.has(other) }
+  }
+}
+
+// Whether a group has every piece that's just ahead of one of its members.
+pub spec fn Grid.is_closed(self, group: [PieceId], direction: Direction) -> Bool {
+  every cell: Cell {
+    if @at(cell) is :piece(member)
+        and group.has(member)
+        and @at(cell.step(direction)) is :piece(other) {
+      group.has(other)
+    }
+  }
+}
+
+// Whether the edge, or that blocked cell, is just ahead of one of a piece's cells.
+pub spec fn Grid.is_up_against(
+  self,
+  id: PieceId,
+  direction: Direction,
+  obstacle: Obstacle,
+) -> Bool {
+  any cell: Cell {
+    @at(cell) == :piece(id) and match obstacle {
+      :edge => @at(cell.step(direction)) == :outside
+      :blocked(wall) => cell.step(direction) == wall and @at(wall) == :blocked
+      :piece(_) => false
+    }
+  }
+}
+
+spec fn Grid.is_up_against_piece(self, id: PieceId, direction: Direction, other: PieceId) -> Bool {
+  any cell: Cell {
+    @at(cell) == :piece(id) and @at(cell.step(direction)) == :piece(other)
+  }
+}
+
+// Whether all that's just ahead of a piece is empty cells, itself, and pieces of a group.
+spec fn Grid.has_way(self, id: PieceId, direction: Direction, group: [PieceId]) -> Bool {
+  every cell: Cell {
+    if @at(cell) == :piece(id) { @is_passable(cell.step(direction), id, group) }
+  }
+}
+
+spec fn Grid.is_passable(self, cell: Cell, id: PieceId, group: [PieceId]) -> Bool {
+  @at(cell) == :empty or (@at(cell) is :piece(other) and (other == id or group.has(other)))
+}
+
+spec fn Grid.can_slide(self, group: [PieceId], direction: Direction) -> Bool {
+  every member in group { @pieces.has(member) and @has_way(member, direction, group) }
+}
+
+// Whether a piece is that far from where it was in an earlier grid, or is in neither.
+pub spec fn Grid.has_slid(
+  self,
+  before: Grid<T>,
+  id: PieceId,
+  direction: Direction,
+  distance: Int,
+) -> Bool {
+  was = before.piece(id) else return @piece(id) is none
+  @piece(id) is some(piece) and is_slid(piece.pose, was.pose, direction, distance)
+}
+
+spec fn is_slid(to: Pose, from: Pose, direction: Direction, distance: Int) -> Bool {
+  to.layer == from.layer and to.rotation == from.rotation and match direction {
+    :up => to.x == from.x and to.y == from.y - distance
+    :down => to.x == from.x and to.y == from.y + distance
+    :left => to.x == from.x - distance and to.y == from.y
+    :right => to.x == from.x + distance and to.y == from.y
+  }
+}

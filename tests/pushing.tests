@@ -1,0 +1,95 @@
+import polygrid { Cell, Direction, Grid, NoSuchPiece, Pose, Shape, Stuck }
+import ./pictures { grid_of, id_of, letter_of, rows_of }
+
+// Returns the letters of the pieces that moved.
+fn push(edit grid: Grid<Char>, letter: Char, direction: Direction) -> List<Char> {
+  grid.push(id_of(grid, letter), direction).map(id => letter_of(grid, id))
+}
+
+test "a piece slides each way" {
+  var grid = grid_of(["a.", ".."])
+  for (direction, rows) in [
+    (Direction.right, [".a", ".."]),
+    (Direction.down, ["..", ".a"]),
+    (Direction.left, ["..", "a."]),
+    (Direction.up, ["a.", ".."]),
+  ] {
+    expect push(edit grid, 'a', direction) == ['a']
+    expect rows_of(grid).join("/") == rows.join("/")
+  }
+}
+
+test "a push carries what's ahead, and not what's behind, beside or across a gap" {
+  var grid = grid_of([
+    "eab.f.",
+    ".gbc..",
+    "...cd.",
+  ])
+
+  expect push(edit grid, 'a', :right) == ['a', 'b', 'c', 'd']
+  expect rows_of(grid) == [
+    "e.abf.",
+    ".g.bc.",
+    "....cd",
+  ]
+}
+
+test "interlocked pieces move together, whichever is pushed" {
+  var grid = grid_of([
+    "aa..",
+    "abbb",
+    "aa.b",
+    "....",
+  ])
+
+  expect push(edit grid, each('a', 'b'), :down).sorted() == ['a', 'b']
+  expect rows_of(grid) == [
+    "....",
+    "aa..",
+    "abbb",
+    "aa.b",
+  ]
+}
+
+test "a hook drags a piece that's mostly behind it" {
+  var grid = grid_of([
+    "..aaaa.",
+    "..ab.a.",
+    "bbbb...",
+  ])
+
+  expect push(edit grid, 'a', :right) == ['a', 'b']
+}
+
+test "a push that's stopped names the piece and its obstacle, and moves nothing" {
+  var grid = grid_of(["ab..", ".bc#"])
+  (a, b, c) = (id_of(grid, 'a'), id_of(grid, 'b'), id_of(grid, 'c'))
+  expect grid.push(a, :right) fails Stuck { piece: c, obstacle: :blocked(Cell(3, 1)) }
+  expect grid.push(c, :up) == [c]
+  expect grid.push(c, :left) fails Stuck { piece: a, obstacle: :edge }
+  expect grid.push(b, :down) fails Stuck { piece: b, obstacle: :edge }
+  expect rows_of(grid) == ["abc.", ".b.#"]
+}
+
+test "push_group says what would move, and moves nothing" {
+  grid = grid_of(["ab."])
+  (a, b) = (id_of(grid, 'a'), id_of(grid, 'b'))
+  expect grid.push_group(a, :right) == [a, b]
+  expect grid.push_group(b, :left) fails Stuck { piece: a, obstacle: :edge }
+}
+
+test "a push passes under what's on another layer" {
+  var grid = Grid<Char>(3, 1, layers: 2)
+  _ = grid.place(Shape.parse("##"), Pose(0, 0), 'a')
+  _ = grid.place(Shape.parse("#"), Pose(1, 0, layer: 1), 'b')
+  grid.block(Cell(2, 0, layer: 1))
+  expect push(edit grid, 'a', :right) == ['a']
+  expect rows_of(grid, 0) == [".aa"] and rows_of(grid, 1) == [".b#"]
+}
+
+test "a removed piece can't be pushed" {
+  var grid = grid_of(["a."])
+  a = id_of(grid, 'a')
+  _ = grid.remove(a)
+  expect grid.push(a, :right) fails NoSuchPiece { id: a }
+}
