@@ -1,0 +1,158 @@
+// Takes the same random steps on a Grid and on the model, and compares them after each one.
+
+import polygrid {
+  Cell, Direction, Grid, NoSuchPiece, Obstacle, PieceId, Point, Pose, Rotation, Shape, Stuck,
+}
+import random
+import ./model { Model, ModelPiece, cells_of, quarter_turns }
+
+const width = 6
+const height = 5
+const layers = 2
+
+type Game { grid: Grid<Int>, model: Model, rng: random.Rng, issued: List<PieceId> = [] }
+
+test "a grid agrees with the plain model" (seed: u64) {
+  var game = Game {
+    grid: Grid(width, height, layers),
+    model: Model { width, height, layers },
+    rng: random.new(seed),
+  }
+
+  // Most placements are refused, so it takes a run of them to get a crowded grid.
+  for _ in 0..30 { game.place() }
+  for _ in 0..40 {
+    game.step()
+    game.compare()
+  }
+}
+
+fn Game.step(edit self) {
+  id = @rng.choice(@issued) else return @place()
+  direction = Direction.all[@rng.below(4)]
+  match @rng.below(16) {
+    0..=2 => @place()
+    3 => @remove(id)
+    4 => @toggle_wall()
+    5 => @rotate(id)
+    6..=8 => @move_several()
+    else => @push(id, direction)
+  }
+}
+
+fn Game.compare(self) {
+  for layer in 0..layers {
+    for y in 0..height {
+      for x in 0..width {
+        expect @grid.at(Cell(x, y, layer)) == @model.at(Cell(x, y, layer))
+      }
+    }
+  }
+
+  expect @grid.ids() == @model.pieces.map(piece => piece.id)
+  for id in @issued { expect @grid.value(id) == @model.find(id)?.value }
+  for expected in @model.pieces {
+    piece = @grid.piece(expected.id) else panic("{expected.id} is missing")
+    expect piece.pose == expected.pose
+    expect Set.of(piece.cells()) == Set.of(cells_of(expected.squares, expected.pose))
+  }
+}
+
+// Returns a pose that's sometimes over the edge.
+fn Game.any_pose(edit self) -> Pose {
+  (x, y) = (@rng.below(width + 1) - 1, @rng.below(height + 1) - 1)
+  Pose(x, y, @rng.below(layers), Rotation.all[@rng.below(4)])
+}
+
+fn Game.place(edit self) {
+  // Scattered squares interlock far more often than connected ones.
+  reach = 1 + @rng.below(3)
+  squares = List.filled_by(1 + @rng.below(4), _ => Point(@rng.below(reach), @rng.below(3)))
+  (shape, pose, value) = (Shape.of(squares), @any_pose(), @rng.below(1000))
+  obstacles = @grid.obstacles(shape, pose)
+  expected = @model.obstacles(cells_of(squares, pose))
+  expect Set.of(obstacles) == expected and obstacles.size == expected.size
+  id = @grid.place(shape, pose, value) catch obstacle {
+    expect expected.has(obstacle)
+    return
+  }
+
+  expect expected.is_empty() and not @issued.has(id)
+  @issued.push(id)
+  @model.pieces.push(ModelPiece { id, squares, pose, value })
+}
+
+fn Game.remove(edit self, id: PieceId) {
+  expect @grid.remove(id) == @model.find(id)?.value
+  @model.pieces.retain(piece => piece.id != id)
+}
+
+fn Game.toggle_wall(edit self) {
+  pose = @any_pose()
+  cell = Cell(pose.x, pose.y, pose.layer)
+  if @model.walls.swap_remove(cell) { return @grid.unblock(cell) }
+  @grid.unblock(cell)
+  @grid.block(cell) catch obstacle {
+    expect @model.obstacles([cell]).has(obstacle)
+    return
+  }
+
+  expect @model.at(cell) == :empty
+  @model.walls.add(cell)
+}
+
+fn Game.rotate(edit self, id: PieceId) {
+  turn = Rotation.all[@rng.below(4)]
+  var after = copy @model
+  if edit after.find(id) is some(piece) {
+    total = (quarter_turns(piece.pose.rotation) + quarter_turns(turn)) % 4
+    piece.pose.rotation =
+      Rotation.all.first_where(each => quarter_turns(each) == total) else panic("all four exist")
+  }
+
+  @attempt(after, Set.of([id]), (edit grid) => grid.rotate(id, turn))
+}
+
+// Often sends a piece to where another is, so that some of the moves are swaps.
+fn Game.move_several(edit self) {
+  ids = List.filled_by(@rng.below(4), _ => @issued[@rng.below(@issued.size)])
+  var moves = Map<PieceId, Pose>(), after = copy @model
+  for at, id in ids {
+    neighbor = @model.find(ids[(at + 1) % ids.size])?.pose
+    moves[id] = if @rng.below(3) > 0 and neighbor is some(pose) { pose } else { @any_pose() }
+    if edit after.find(id) is some(piece) { piece.pose = moves[id] }
+  }
+
+  @attempt(after, Set.of(ids), (edit grid) => grid.move_all(moves))
+}
+
+fn Game.push(edit self, id: PieceId, direction: Direction) {
+  var after = copy @model
+  forced = if after.find(id) is none { Set.of([id]) } else { after.shove(id, direction) }
+  @attempt(after, forced, (edit grid) => {
+    group = grid.push(id, direction)
+    expect Set.of(group) == forced and group.size == forced.size and group[0] == id
+  })
+}
+
+// Tries a change on the grid. `after` is the model with the same moves made, whether or not they're
+// legal. If the grid refuses, its reason has to be true there.
+fn Game.attempt(
+  edit self,
+  take after: Model,
+  moved: Set<PieceId>,
+  change: fn(edit Grid<Int>) fails Stuck | NoSuchPiece,
+) {
+  change(edit @grid) catch failure {
+    match failure {
+      Stuck(stuck) =>
+        expect moved.has(stuck.piece) and after.collisions(stuck.piece).has(stuck.obstacle)
+      NoSuchPiece(missing) => expect moved.has(missing.id) and after.find(missing.id) is none
+    }
+
+    return
+  }
+
+  expect after.is_legal() and moved.all(id => after.find(id) is not none)
+  @model = after
+}

@@ -1,0 +1,105 @@
+// A slow, plain version of the grid, written from the spec. It keeps no index of its cells, and
+// calls none of the package's code.
+
+import polygrid { Cell, Direction, Obstacle, Occupant, PieceId, Point, Pose, Rotation }
+
+pub data ModelPiece { id: PieceId, squares: List<Point>, pose: Pose, value: Int }
+
+pub data Model {
+  width: Int,
+  height: Int,
+  layers: Int,
+  walls: Set<Cell> = Set(),
+  pieces: List<ModelPiece> = [],
+}
+
+// Turns the squares a quarter at a time, and then brings their corner to the pose.
+pub fn cells_of(squares: [Point], pose: Pose) -> List<Cell> {
+  var turned = copy squares
+  for _ in 0..quarter_turns(pose.rotation) {
+    turned = turned.map(point => Point { x: -point.y, y: point.x })
+  }
+
+  left = turned.map(point => point.x).min() else panic("a shape has a square")
+  top = turned.map(point => point.y).min() else panic("a shape has a square")
+  turned.map(point => Cell {
+    x: pose.x + point.x - left,
+    y: pose.y + point.y - top,
+    layer: pose.layer,
+  })
+}
+
+pub table quarter_turns(rotation: Rotation) -> Int {
+  :unturned         => 0
+  :clockwise        => 1
+  :half_turn        => 2
+  :counterclockwise => 3
+}
+
+pub fn Model.find(self, id: PieceId) -> edit ModelPiece? {
+  @pieces.first_where(piece => piece.id == id)
+}
+
+pub fn Model.at(self, cell: Cell) -> Occupant {
+  if not (0 <= cell.x < @width and 0 <= cell.y < @height and 0 <= cell.layer < @layers) {
+    return :outside
+  }
+
+  if @walls.has(cell) { return :blocked }
+  piece =
+    @pieces.first_where(piece => cells_of(piece.squares, piece.pose).has(cell)) else return :empty
+  :piece(piece.id)
+}
+
+pub fn Model.obstacles(self, cells: [Cell]) -> Set<Obstacle> {
+  var found = Set<Obstacle>()
+  for cell in cells {
+    match @at(cell) {
+      :empty => {}
+      :outside => found.add(:edge)
+      :blocked => found.add(:blocked(cell))
+      :piece(id) => found.add(:piece(id))
+    }
+  }
+
+  found
+}
+
+// Returns all that a piece overlaps, in a model where moves were made without looking.
+pub fn Model.collisions(self, id: PieceId) -> Set<Obstacle> {
+  piece = @find(id) else panic("{id} isn't in the model")
+  cells = cells_of(piece.squares, piece.pose)
+  var found = Model { ..self, pieces: [] }.obstacles(cells)
+  for other in @pieces {
+    if other.id != id and cells_of(other.squares, other.pose).any(cell => cells.has(cell)) {
+      found.add(:piece(other.id))
+    }
+  }
+
+  found
+}
+
+pub fn Model.is_legal(self) -> Bool { @pieces.all(piece => @collisions(piece.id).is_empty()) }
+
+// Slides a piece, and then any piece that gets run into, until no two overlap. Returns the pieces
+// that slid, which may now be on a wall or over the edge.
+pub fn Model.shove(edit self, id: PieceId, direction: Direction) -> Set<PieceId> {
+  var moved = Set<PieceId>(), next = some(id)
+  while next is some(member) {
+    edit piece = @find(member) else panic("{member} isn't in the model")
+    match direction {
+      :up => piece.pose.y -= 1
+      :down => piece.pose.y += 1
+      :left => piece.pose.x -= 1
+      :right => piece.pose.x += 1
+    }
+
+    moved.add(member)
+    next = @pieces.first_where(other => {
+      not moved.has(other.id)
+        and @collisions(other.id).any(hit => hit is :piece(by) and moved.has(by))
+    })?.id
+  }
+
+  moved
+}
