@@ -4,7 +4,7 @@ pub module
 
 must only panic explicitly
 
-part moving, pushing, proofs/pushing
+part moving, pushing, settling, proofs/pushing
 
 import ./board as boards { Board }
 import ./geometry

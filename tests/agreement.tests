@@ -36,6 +36,7 @@ fn Game.step(edit self) {
     4 => @toggle_wall()
     5 => @rotate(id)
     6..=8 => @move_several()
+    9 => @settle(direction)
     else => @push(id, direction)
   }
 }
@@ -133,6 +134,13 @@ fn Game.push(edit self, id: PieceId, direction: Direction) {
     group = grid.push(id, direction)
     expect Set.of(group) == forced and group.size == forced.size and group[0] == id
   })
+}
+
+fn Game.settle(edit self, direction: Direction) {
+  layer = if @rng.below(2) == 0 { none } else { some(@rng.below(layers)) }
+  distances = @grid.settle(direction, layer)
+  expect Map.of_pairs(distances.map((id, distance) => (id, Int(distance))))
+    == @model.settle(direction, layer)
 }
 
 // Tries a change on the grid. `after` is the model with the same moves made, whether or not they're

@@ -103,3 +103,22 @@ pub fn Model.shove(edit self, id: PieceId, direction: Direction) -> Set<PieceId>
 
   moved
 }
+
+// Pushes pieces until none can be pushed, and returns how often each one moved.
+pub fn Model.settle(edit self, direction: Direction, layer: Int?) -> Map<PieceId, Int> {
+  var distances = Map<PieceId, Int>(), is_moving = true
+  ids = @pieces.filter(piece => layer is none or piece.pose.layer == layer).map(piece => piece.id)
+  while is_moving {
+    is_moving = false
+    for id in ids {
+      var after = copy self
+      moved = after.shove(id, direction)
+      if not after.is_legal() { continue }
+      for each in moved { distances.increment(each) }
+      self = after
+      is_moving = true
+    }
+  }
+
+  distances
+}
