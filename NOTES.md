@@ -12,3 +12,10 @@
 4. A placement or a move is refused only if something is really in the way, and a refused call changes nothing. Simultaneous moves all happen, or none does.
 5. Settling ends where repeated pushes would, with nothing left that can be pushed that way.
 6. A piece keeps its shape and its value until it's removed, and its id never comes to mean another piece.
+
+## Other rules that a user would notice
+- When several things are in the way of a placement, a move or a push, the failure names the first one found. `obstacles` lists a placement's in the reading order of the unrotated shape.
+- A push never names a piece as its obstacle, since any piece can be pushed. There's no friction, so pieces beside or on top of a pushed one stay.
+- A cell under a piece can't be blocked. Blocking a blocked cell, or unblocking any other, does nothing.
+- A shape's empty margins and repeated squares are dropped, and it needs at least one square.
+- Settling a layer that the grid doesn't have moves nothing.

@@ -1,0 +1,58 @@
+// Times each operation on a grid of a million cells, and checks its answers at that size.
+
+import polygrid { Cell, Grid, PieceId, Pose, Rotation, Shape }
+import random
+
+const side = 1000
+
+fn timed<E>(label: Str, work: fn() -> Int fails E) fails E {
+  start = Clock.monotonic()
+  count = work()
+  Console.print("{label}: {count.with_commas()} in {Clock.monotonic() - start}")
+}
+
+fn scattered_pieces() {
+  var grid = Grid<Int>(side, side), rng = random.new(1)
+  shapes =
+    ["####", "##\n##", "###\n.#.", "###\n#..", "##.\n.##"].map(picture => Shape.parse(picture))
+  timed("placements tried", () => {
+    for n in 0..200_000 {
+      pose = Pose(rng.below(side), rng.below(side), rotation: Rotation.all[rng.below(4)])
+      _ = grid.place(shapes[rng.below(shapes.size)], pose, n) catch _ { continue }
+    }
+
+    200_000
+  })
+
+  timed("occupied cells looked up", () => {
+    var occupied = 0
+    for y in 0..side {
+      for x in 0..side { occupied += Int(grid.at(Cell(x, y)) is :piece(_)) }
+    }
+
+    if occupied != 4 * grid.count() { panic("each piece covers four cells") }
+    occupied
+  })
+
+  timed("pieces pushed", () => {
+    grid.ids().sum(id => (grid.push(id, :right).size catch _ { 0 }))
+  })
+
+  timed("pieces settled", () => grid.settle(:down).size)
+  if not grid.settle(:down).is_empty() { panic("a settled grid is at rest") }
+}
+
+fn one_long_chain() {
+  length = side * side
+  var grid = Grid<Int>(length, 1)
+  dot = Shape.parse("#")
+  ids = List.filled_by(length / 2, x => grid.place(dot, Pose(x, 0), x))
+  timed("pieces in one push", () => grid.push(ids[0], :right).size)
+  timed("pieces settled far away", () => grid.settle(:right).size)
+  if grid.at(Cell(length / 2, 0)) != :piece(ids[0]) { panic("the chain ends at the far edge") }
+}
+
+fn main() {
+  scattered_pieces()
+  one_long_chain()
+}
