@@ -56,7 +56,7 @@ A move or a push that's prevented fails with `Stuck { piece, obstacle }`, and on
 - `at` names a piece for exactly the cells that the piece's `cells()` lists.
 - `place` succeeds exactly when all the shape's cells are empty, and `obstacles` lists exactly what's in the way. Placing or removing a piece leaves the other pieces, their values and the blocked cells alone, and no id is issued twice.
 - `move_all` succeeds exactly when its pieces exist and the result would be legal. Then it makes those moves and no other change. Otherwise it changes nothing, and the obstacle that it names is really in the way.
-- A push moves exactly the pieces that it forces, by one cell each. Or it moves nothing, and names a forced piece that's right up against the edge or a blocked cell, along with that obstacle.
+- A push moves exactly the pieces that it forces, by one cell each. Or it moves nothing, and names a forced piece that's right up against the edge or a blocked cell, along with that obstacle. The search for those pieces always ends.
 - `settle` only slides pieces in its direction, by the distances that it reports.
 
 The proofs are for calls that return, and are checked for a grid of Int values.

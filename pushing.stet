@@ -49,18 +49,26 @@ pub fn Grid.push_group(self, id: PieceId, direction: Direction) -> List<PieceId>
   }
 
   claim (fails NoSuchPiece) == (@piece(id) is none)
+  claim if succeeds { result[0] == id and result.all_distinct(member => member) }
+  claim terminates
 
   if not @pieces.has(id) { fail NoSuchPiece { id } }
   var group: List<PieceId> = [id], members = Set.of([id]), next = 0
   while next < group.size {
-    invariant 0 <= next <= group.size and group.has(id)
+    decreases @pieces.size - next
+    invariant group.all_distinct(member => member)
+    invariant 0 <= next <= group.size and group.has(id) and group[0] == id
     invariant every other: PieceId { members.has(other) == group.has(other) }
     invariant every member in group { @pieces.has(member) and @forces(id, direction, member) }
     invariant every member in group[..next] { @has_way(member, direction, group) }
 
+    proof pigeonhole(group, member => member, @pieces.keys())
     spec before = group
     ahead = @pieces_ahead(group[next], direction)
     for other in ahead {
+      invariant group.all_distinct(member => member)
+      invariant every each: PieceId { members.has(each) == group.has(each) }
+
       if members.add(other) { group.push(other) }
     }
 

@@ -93,3 +93,13 @@ test "a removed piece can't be pushed" {
   _ = grid.remove(a)
   expect grid.push(a, :right) fails NoSuchPiece { id: a }
 }
+
+test "a chain too long for recursion is pushed as one" {
+  length = 100_000
+  var grid = Grid<Int>(length + 1, 1)
+  dot = Shape.parse("#")
+  ids = List.filled_by(length, x => grid.place(dot, Pose(x, 0), x))
+  last = ids[length - 1]
+  expect grid.push(ids[0], :right) == ids
+  expect grid.push(ids[0], :right) fails Stuck { piece: last, obstacle: :edge }
+}
