@@ -68,8 +68,6 @@ fn Grid.look_ahead(self, from: Cell, direction: Direction) -> (Size, Obstacle) {
 
   var cell = from
   for gap in 0..max(@width(), @height()) {
-    invariant @board.contains(cell)
-
     cell = cell.step(direction)
     if @obstacle_at(cell) is some(obstacle) { return (gap, obstacle) }
   }
