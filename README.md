@@ -64,4 +64,4 @@ The proofs are for calls that return, and are checked for a grid of Int values.
 ## What's only tested or checked at run time
 These are tested by examples, and by comparing random games with a slow, plain model (tests/agreement.tests):
 - That `settle` stops where repeated pushes would, passes through nothing and keeps to the layer it's given. That the pieces have room where they stop is checked on every call, which would panic otherwise.
-- Making shapes, the pose that `rotate` picks, the order of the lists that calls return, and that those lists have no repeats.
+- Making shapes, when `move` and `rotate` succeed (both call `move_all`), the pose that `rotate` picks, the order of the lists that calls return, and that those lists have no repeats.
