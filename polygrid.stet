@@ -180,6 +180,14 @@ pub fn Grid.block(edit self, cell: Cell) fails Obstacle {
   claim succeeds == ((old self).at(cell) is :empty | :blocked)
   claim if succeeds { @at(cell) == :blocked } else { identical(self, old self) }
   claim every other: Cell { other == cell or @at(other) == (old self).at(other) }
+  claim @has_pieces_of(old self)
+  claim if fails obstacle {
+    match obstacle {
+      :edge => @at(cell) == :outside
+      :blocked(_) => false
+      :piece(id) => @at(cell) == :piece(id)
+    }
+  }
 
   match @at(cell) {
     :empty | :blocked => @board.set(cell, :blocked)
@@ -192,6 +200,7 @@ pub fn Grid.block(edit self, cell: Cell) fails Obstacle {
 pub fn Grid.unblock(edit self, cell: Cell) {
   claim @at(cell) == if (old self).at(cell) == :blocked { :empty } else { (old self).at(cell) }
   claim every other: Cell { other == cell or @at(other) == (old self).at(other) }
+  claim @has_pieces_of(old self)
 
   if @at(cell) == :blocked { @board.set(cell, :empty) }
 }
@@ -209,6 +218,13 @@ pub spec fn Grid.is_in_the_way(self, obstacle: Obstacle, shape: Shape, pose: Pos
     :edge => not @board.holds(shape, pose)
     :blocked(cell) => shape.covers(pose, cell) and @at(cell) == :blocked
     :piece(id) => any cell: Cell { shape.covers(pose, cell) and @at(cell) == :piece(id) }
+  }
+}
+
+// Whether two grids have the same pieces, in the same poses and with the same values.
+pub spec fn Grid.has_pieces_of(self, before: Grid<T>) -> Bool {
+  every id: PieceId {
+    identical(@piece(id), before.piece(id)) and identical(@value(id), before.value(id))
   }
 }
 
