@@ -31,7 +31,18 @@ pub type Rotation = unturned | clockwise | half_turn | counterclockwise
 
 // Returns the rotation that this one and then another add up to.
 pub fn Rotation.plus(self, other: Rotation) -> Rotation {
+  claim quarter_turns(result) == (quarter_turns(self) + quarter_turns(other)) % 4
+
   Rotation.all[(Int(self) + Int(other)) % 4]
+}
+
+pub spec fn quarter_turns(rotation: Rotation) -> Int {
+  match rotation {
+    :unturned => 0
+    :clockwise => 1
+    :half_turn => 2
+    :counterclockwise => 3
+  }
 }
 
 // Where a shape lies. x and y are the top left corner of its bounding box, after the rotation.

@@ -18,8 +18,11 @@ Stuck is Shown {
 
 // Gives a piece a new pose, which may be on another layer.
 pub fn Grid.move(edit self, id: PieceId, to: Pose) fails Stuck | NoSuchPiece {
-  claim if succeeds { @piece(id)?.pose == to and @is_same_except(old self, id) }
-  claim if fails { identical(self, old self) }
+  claim succeeds == (old self).has_room_for(id, to)
+  claim if succeeds { @has_moved(old self, id, to) } else { identical(self, old self) }
+  claim if fails Stuck { piece, obstacle } { piece == id and @keeps_out(obstacle, id, to) }
+  claim (fails NoSuchPiece) == ((old self).piece(id) is none)
+  claim if fails NoSuchPiece { id: missing } { missing == id }
 
   var moves = Map<PieceId, Pose>()
   moves[id] = to
@@ -29,6 +32,16 @@ pub fn Grid.move(edit self, id: PieceId, to: Pose) fails Stuck | NoSuchPiece {
 // Turns a piece further. The top left corner of its bounding box stays where it is.
 pub fn Grid.rotate(edit self, id: PieceId, turn: Rotation = :clockwise) fails Stuck | NoSuchPiece {
   claim if fails { identical(self, old self) }
+  claim (fails NoSuchPiece) == ((old self).piece(id) is none)
+  claim if fails NoSuchPiece { id: missing } { missing == id }
+
+  // It's a move to the turned pose.
+  claim if (old self).piece(id) is some(was) {
+    to = Pose { ..was.pose, rotation: was.pose.rotation.plus(turn) }
+    succeeds == (old self).has_room_for(id, to)
+      and (if succeeds { @has_moved(old self, id, to) })
+      and (if fails Stuck { piece, obstacle } { piece == id and @keeps_out(obstacle, id, to) })
+  }
 
   pose = @piece(id)?.pose else fail NoSuchPiece { id }
   @move(id, Pose { ..pose, rotation: pose.rotation.plus(turn) })
@@ -157,6 +170,23 @@ fn Grid.apply(edit self, moves: Map<PieceId, Pose>) {
 }
 
 // The claims are written in terms of these definitions, which are never compiled.
+
+// Whether a piece in a new pose would cover only empty cells and its own.
+pub spec fn Grid.has_room_for(self, id: PieceId, to: Pose) -> Bool {
+  @piece(id) is some(piece) and @board.holds(piece.shape, to) and every cell: Cell {
+    if piece.shape.covers(to, cell) { @at(cell) == :empty or @at(cell) == :piece(id) }
+  }
+}
+
+// Whether a piece in a new pose would land on the obstacle. It's never in its own way.
+pub spec fn Grid.keeps_out(self, obstacle: Obstacle, id: PieceId, to: Pose) -> Bool {
+  @piece(id) is some(piece) and obstacle != :piece(id) and @is_in_the_way(obstacle, piece.shape, to)
+}
+
+// Whether this grid is the earlier one with one piece in a new pose, and nothing else changed.
+pub spec fn Grid.has_moved(self, before: Grid<T>, id: PieceId, to: Pose) -> Bool {
+  @piece(id)?.pose == to and @has_contents_of(before) and @is_same_except(before, id)
+}
 
 // Whether a piece would cover a cell after the moves, whether or not it's one of those that move.
 pub spec fn Grid.would_cover(self, moves: Map<PieceId, Pose>, id: PieceId, cell: Cell) -> Bool {
