@@ -13,6 +13,14 @@ pub type Shape {
 }
   claim @points.size > 0
   claim every point in @points { 0 <= point.x < @width and 0 <= point.y < @height }
+  claim every j in 0..@points.size {
+    every i in 0..j { reads_before(@points[i], @points[j]) }
+  }
+  // A square touches each side of the bounding box.
+  claim any point in @points { point.x == 0 }
+  claim any point in @points { point.y == 0 }
+  claim any point in @points { point.x == @width - 1 }
+  claim any point in @points { point.y == @height - 1 }
 
 Shape is Equal
 
@@ -31,11 +39,21 @@ ShapeError is Shown {
 
 // Makes a shape from squares in any order. Only their positions relative to each other matter.
 pub fn Shape.of(points: [Point]) -> Shape fails ShapeError {
+  claim succeeds == (points.size > 0 and is_compact(points))
+  claim if fails error {
+    error == if points.is_empty() { ShapeError.empty } else { :too_large }
+  }
+
+  claim if succeeds {
+    any corner: Point { are_offsets(result.points, points, corner) }
+  }
+
   (left, width) = span(points.map(point => point.x))
   (top, height) = span(points.map(point => point.y))
   var squares = points.map(point => Point(point.x - left, point.y - top))
   squares.sort_by(point => (point.y, point.x))
   squares.dedup()
+  prove are_offsets(squares, points, Point { x: left, y: top })
   Shape { points: squares, width, height }
 }
 
@@ -105,6 +123,29 @@ fn Shape.turn(self, point: Point, rotation: Rotation) -> Point {
 }
 
 // The claims are written in terms of these definitions, which are never compiled.
+
+spec fn reads_before(a: Point, b: Point) -> Bool { a.y < b.y or (a.y == b.y and a.x < b.x) }
+
+// Whether some points fit in a box whose sides are Sizes.
+pub spec fn is_compact(points: [Point]) -> Bool {
+  every a in points {
+    every b in points { a.x - b.x < Size.largest() and a.y - b.y < Size.largest() }
+  }
+}
+
+// Whether the squares are just those points, measured from a corner.
+pub spec fn are_offsets(squares: [Point], points: [Point], corner: Point) -> Bool {
+  (every square in squares {
+    any point in points { is_offset(square, point, corner) }
+  })
+    and every point in points {
+      any square in squares { is_offset(square, point, corner) }
+    }
+}
+
+spec fn is_offset(square: Point, point: Point, corner: Point) -> Bool {
+  point.x == corner.x + square.x and point.y == corner.y + square.y
+}
 
 pub spec fn Shape.covers(self, pose: Pose, cell: Cell) -> Bool {
   any point in @points { @lands_on(pose, point, cell) }
