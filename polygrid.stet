@@ -29,6 +29,11 @@ Piece is Equal
 
 pub fn Piece.cells(self) -> List<Cell> {
   claim every cell: Cell { result.has(cell) == @covers(cell) }
+  claim result.size == @shape.points.size and result.all_distinct(cell => cell)
+
+  // The pose is the top left corner of the cells' bounding box.
+  claim every cell in result { cell.x >= @pose.x and cell.y >= @pose.y }
+  claim (any cell in result { cell.x == @pose.x }) and any cell in result { cell.y == @pose.y }
 
   @shape.cells(@pose)
 }

@@ -77,3 +77,15 @@ test "ids stay in order, and a removed one isn't reused" {
   d = grid.place(dot, Pose(0, 0), 3)
   expect grid.ids() == [b, c, d] and grid.value(a) is none
 }
+
+test "a preview has the cells that get covered" (first: (i8, i8), others: List<(i8, i8)>) {
+  shape = Shape.of(([first] + others).map(((x, y)) => Point(x, y)))
+  pose = Pose(3, 2, layer: 1, rotation: each(Rotation.all))
+  preview = shape.rotated(pose.rotation)
+
+  // It's just large enough, so the preview's width and height can't be too small either.
+  var grid = Grid<Text>(3 + preview.width, 2 + preview.height, layers: 2)
+  id = grid.place(shape, pose, "net")
+  expect preview.points.all(point => grid.at(Cell(3 + point.x, 2 + point.y, 1)) == :piece(id))
+  expect grid.piece(id)?.cells().size == preview.points.size
+}

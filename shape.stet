@@ -92,6 +92,20 @@ pub fn Shape.rectangle(width: Int, height: Int) -> Shape fails ShapeError {
 }
 
 pub fn Shape.rotated(self, rotation: Rotation) -> Shape {
+  claim never panics
+
+  // Drawn from a pose's corner, the result's squares are the cells that this shape covers there.
+  claim every pose: Pose {
+    every cell: Cell {
+      if pose.rotation == rotation {
+        @covers(pose, cell) == any point in result.points { is_drawn_on(pose, point, cell) }
+      }
+    }
+  }
+
+  claim (result.width, result.height)
+    == if rotation is :unturned | :half_turn { (@width, @height) } else { (@height, @width) }
+
   Shape.of(@points.map(point => @turn(point, rotation))) catch _ {
     panic("rotating a shape keeps its squares, and the lengths of its sides")
   }
@@ -101,7 +115,7 @@ pub fn Shape.rotated(self, rotation: Rotation) -> Shape {
 internal fn Shape.cells(self, pose: Pose) -> List<Cell> {
   proved require pose.x <= Size.largest() and pose.y <= Size.largest()
   claim every cell: Cell { result.has(cell) == @covers(pose, cell) }
-  claim result.size == @points.size
+  claim result.size == @points.size and result.all_distinct(cell => cell)
   claim every i, point in @points { @lands_on(pose, point, result[i]) }
 
   @points.map(point => {
@@ -153,6 +167,10 @@ pub spec fn Shape.covers(self, pose: Pose, cell: Cell) -> Bool {
 
 internal spec fn Shape.lands_on(self, pose: Pose, point: Point, cell: Cell) -> Bool {
   cell.x == @column(pose, point) and cell.y == @row(pose, point) and cell.layer == pose.layer
+}
+
+spec fn is_drawn_on(pose: Pose, point: Point, cell: Cell) -> Bool {
+  cell.x == pose.x + point.x and cell.y == pose.y + point.y and cell.layer == pose.layer
 }
 
 // Whether all of the shape is within a grid of this size.
