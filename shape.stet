@@ -81,13 +81,32 @@ pub fn Shape.parse(picture: Str) -> Shape fails ShapeError {
 }
 
 pub fn Shape.rectangle(width: Int, height: Int) -> Shape fails ShapeError {
+  claim succeeds == (1 <= width <= Size.largest() and 1 <= height <= Size.largest())
+  claim if succeeds {
+    result.width == width and result.height == height and every point: Point {
+      result.points.has(point) == (0 <= point.x < width and 0 <= point.y < height)
+    }
+  }
+
   if width < 1 or height < 1 { fail :empty }
   if Size.of(width) is none or Size.of(height) is none { fail :too_large }
   var points = List<Point>()
   for y in 0..height {
-    for x in 0..width { points.push(Point(x, y)) }
+    invariant every point: Point {
+      points.has(point) == (0 <= point.x < width and 0 <= point.y < y)
+    }
+
+    for x in 0..width {
+      invariant every point: Point {
+        points.has(point)
+          == ((0 <= point.x < width and 0 <= point.y < y) or (0 <= point.x < x and point.y == y))
+      }
+
+      points.push(Point(x, y))
+    }
   }
 
+  prove points.has(Point(0, 0)) and points.has(Point(width - 1, height - 1))
   Shape.of(points)
 }
 
