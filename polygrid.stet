@@ -212,6 +212,9 @@ pub fn Grid.unblock(edit self, cell: Cell) {
 
 // The claims are written in terms of these definitions, which are never compiled.
 
+// Whether an id has been given to a piece, which may since have been removed.
+pub spec fn Grid.has_issued(self, id: PieceId) -> Bool { id.number < @next_number }
+
 pub spec fn Grid.has_room(self, shape: Shape, pose: Pose) -> Bool {
   @board.holds(shape, pose) and every cell: Cell {
     if shape.covers(pose, cell) { @at(cell) == :empty }
