@@ -8,6 +8,7 @@ part moving, pushing, settling, proofs/pushing
 
 import ./board as boards { Board }
 import ./geometry
+import ./limits { Limits, Slide }
 import ./shape as shapes
 
 pub type BadSize = boards.BadSize

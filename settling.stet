@@ -9,7 +9,7 @@ pub fn Grid.settle(edit self, direction: Direction, layer: Int? = none) -> Map<P
   claim @has_contents_of(old self)
   claim every id: PieceId { @has_slid(old self, id, direction, result.get(id) else 0) }
 
-  distances = @free_distances(direction, layer).filter((_, distance) => distance > 0)
+  distances = @limits(direction, layer).furthest().filter((_, distance) => distance > 0)
   var moves = Map<PieceId, Pose>()
   for id, distance in distances {
     invariant every other: PieceId {
@@ -28,38 +28,22 @@ pub fn Grid.settle(edit self, direction: Direction, layer: Int? = none) -> Map<P
   distances
 }
 
-type Slide { piece: PieceId, distance: Size }
-
-fn is_shorter(a: Slide, b: Slide) -> Bool { a.distance < b.distance }
-
-// Returns how far each piece can go. That's no further than the gap to a wall, and no further than
-// the gap to another piece plus that one's own distance. So it's a shortest path from the walls,
-// which Dijkstra's algorithm finds without repeating pushes, even among interlocked pieces.
-fn Grid.free_distances(self, direction: Direction, layer: Int?) -> Map<PieceId, Size> {
-  var limits = Heap<Slide>(), followers = Map<PieceId, List<Slide>>()
+// Measures the gap ahead of each cell of each piece that's to settle.
+fn Grid.limits(self, direction: Direction, layer: Int?) -> Limits {
+  var limits = Limits()
   for id, piece in @pieces {
     if layer is some(only) and piece.pose.layer != only { continue }
     for cell in piece.cells() {
-      (gap, obstacle) = @look_ahead(cell, direction)
-      slide = Slide { piece: id, distance: gap }
+      (distance, obstacle) = @look_ahead(cell, direction)
+      gap = Slide { piece: id, distance }
       match obstacle {
-        :edge | :blocked(_) => limits.push(slide, is_shorter)
-        :piece(leader) => if leader != id { followers.get_or_insert(leader, []).push(slide) }
+        :edge | :blocked(_) => limits.add(gap, none)
+        :piece(leader) => if leader != id { limits.add(gap, leader) }
       }
     }
   }
 
-  var distances = Map<PieceId, Size>()
-  while limits.pop(is_shorter) is some(limit) {
-    if distances.has(limit.piece) { continue }
-    distances[limit.piece] = limit.distance
-    for follower in followers.swap_remove(limit.piece) else [] {
-      distance = Size.of(limit.distance + follower.distance) else panic("both are within the grid")
-      limits.push(Slide { ..follower, distance }, is_shorter)
-    }
-  }
-
-  distances
+  limits
 }
 
 // Returns the number of empty cells ahead of a cell, and what comes after them.
