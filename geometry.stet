@@ -26,6 +26,30 @@ internal fn Cell.step(self, direction: Direction) -> Cell {
   Cell(@x + direction.dx, @y + direction.dy, @layer)
 }
 
+// A coordinate that grows by one with each step that way.
+internal spec fn Cell.along(self, direction: Direction) -> Int {
+  match direction {
+    :up => -@y
+    :down => @y
+    :left => -@x
+    :right => @x
+  }
+}
+
+internal spec fn Cell.is_in_line_with(self, other: Cell, direction: Direction) -> Bool {
+  @layer == other.layer and if direction is :up | :down { @x == other.x } else { @y == other.y }
+}
+
+// Whether one or more steps that way lead from another cell to this one.
+internal spec fn Cell.is_ahead_of(self, other: Cell, direction: Direction) -> Bool {
+  @is_in_line_with(other, direction) and @along(direction) > other.along(direction)
+}
+
+// Whether just that many steps do.
+internal spec fn Cell.is_past(self, other: Cell, direction: Direction, steps: Int) -> Bool {
+  @is_in_line_with(other, direction) and @along(direction) == other.along(direction) + steps
+}
+
 // Each case is a quarter turn clockwise from the one before.
 pub type Rotation = unturned | clockwise | half_turn | counterclockwise
 

@@ -4,11 +4,11 @@ pub module
 
 must only panic explicitly
 
-part moving, pushing, settling, proofs/pushing
+part moving, pushing, settling, proofs/pushing, proofs/settling
 
 import ./board as boards { Board }
 import ./geometry
-import ./limits { Limits, Slide }
+import ./limits { Limits, Plan, Slide }
 import ./shape as shapes
 
 pub type BadSize = boards.BadSize

@@ -1,0 +1,188 @@
+// Lemmas for the claims in settling.stet.
+
+part of polygrid
+
+// If each cell stays behind the first thing that's ahead of it, it stays behind the others too.
+proof fn keeps_order<T: Owned>(
+  grid: Grid<T>,
+  plan: Plan,
+  direction: Direction,
+  layer: Int?,
+  from: Cell,
+  to: Cell,
+) {
+  require grid.fits(plan, direction, layer)
+  require grid.at(from) is :piece(id) and grid.lies_on(id, layer)
+  require to.is_ahead_of(from, direction) and grid.at(to) != :empty
+  decreases to.along(direction) - from.along(direction)
+  claim grid.stays_behind(from, to, plan, direction)
+
+  stop = grid.stop_ahead(from, direction)
+  prove grid.stays_behind(from, stop, plan, direction)
+  if stop != to and grid.at(stop) is :piece(_) {
+    keeps_order(grid, plan, direction, layer, stop, to)
+  }
+}
+
+// So no piece goes as far as the grid is long.
+proof fn stays_inside<T: Owned>(
+  grid: Grid<T>,
+  plan: Plan,
+  direction: Direction,
+  layer: Int?,
+  id: PieceId,
+) {
+  require grid.fits(plan, direction, layer) and grid.lies_on(id, layer)
+  claim plan.distance(id) < Size.max_items()
+
+  piece = grid.pieces[id]
+  point = piece.shape.points[0]
+  (x, y) = (piece.shape.column(piece.pose, point), piece.shape.row(piece.pose, point))
+  from = Cell { x, y, layer: piece.pose.layer }
+  prove piece.shape.lands_on(piece.pose, point, from)
+  prove grid.at(from) == :piece(id)
+  beyond = match direction {
+    :up => Cell { ..from, y: -1 }
+    :down => Cell { ..from, y: grid.height() }
+    :left => Cell { ..from, x: -1 }
+    :right => Cell { ..from, x: grid.width() }
+  }
+
+  keeps_order(grid, plan, direction, layer, from, beyond)
+}
+
+// The pieces on the layer can slide as such a plan says, while the others stay.
+proof fn run_is_clear<T: Owned>(
+  grid: Grid<T>,
+  plan: Plan,
+  direction: Direction,
+  layer: Int?,
+  distances: Map<PieceId, Size>,
+) {
+  require grid.fits(plan, direction, layer)
+  require every id: PieceId {
+    (distances.get(id) else 0) == if grid.lies_on(id, layer) { plan.distance(id) } else { 0 }
+  }
+
+  claim grid.has_clear_run(direction, distances)
+
+  prove every from: Cell {
+    every to: Cell {
+      if grid.at(from) is :piece(id)
+          and grid.lies_on(id, layer)
+          and to.is_ahead_of(from, direction)
+          and grid.at(to) != :empty {
+        grid.stays_behind(from, to, plan, direction)
+      }
+    }
+  } by {
+    keeps_order(grid, plan, direction, layer, from, to)
+  }
+
+  prove every cell: Cell {
+    if grid.at(cell) is :piece(id) {
+      grid.lies_on(id, layer) == (layer is none or layer == cell.layer)
+    }
+  }
+}
+
+// Pieces that have a clear run land on nothing, so settling needn't check its moves.
+proof fn run_has_room<T: Owned>(
+  grid: Grid<T>,
+  direction: Direction,
+  distances: Map<PieceId, Size>,
+  moves: Map<PieceId, Pose>,
+) {
+  require grid.has_clear_run(direction, distances)
+  require every id: PieceId { moves.has(id) == distances.has(id) }
+  require every id, to in moves {
+    grid.pieces.has(id) and is_slid(to, grid.pieces[id].pose, direction, distances[id])
+  }
+
+  claim grid.allows(moves)
+
+  prove every id, to in moves { grid.board.holds(grid.pieces[id].shape, to) } by {
+    prove every point in grid.pieces[id].shape.points {
+      0 <= grid.pieces[id].shape.column(to, point) < grid.width()
+        and 0 <= grid.pieces[id].shape.row(to, point) < grid.height()
+    } by {
+      square_slides(grid, id, direction, distances[id], to, point)
+    }
+  }
+
+  prove every id: PieceId {
+    every cell: Cell {
+      if grid.would_cover(moves, id, cell) {
+        grid.slides_onto(id, direction, distances.get(id) else 0, cell)
+      }
+    }
+  } by {
+    cells_slide(
+      grid,
+      id,
+      direction,
+      distances.get(id) else 0,
+      moves.get(id) else grid.pieces[id].pose,
+    )
+  }
+}
+
+// Whether a cell is that many steps ahead of one that a piece is on.
+spec fn Grid.slides_onto(self, id: PieceId, direction: Direction, steps: Int, cell: Cell) -> Bool {
+  any from: Cell {
+    @at(from) == :piece(id) and cell.is_past(from, direction, steps)
+  }
+}
+
+// When a piece slides, it comes to cover just the cells that are that far ahead of its own.
+proof fn cells_slide<T: Owned>(
+  grid: Grid<T>,
+  id: PieceId,
+  direction: Direction,
+  distance: Size,
+  to: Pose,
+) {
+  require grid.pieces.has(id) and is_slid(to, grid.pieces[id].pose, direction, distance)
+  claim every cell: Cell {
+    grid.pieces[id].shape.covers(to, cell) == grid.slides_onto(id, direction, distance, cell)
+  }
+
+  prove every point in grid.pieces[id].shape.points {
+    any from: Cell {
+      grid.at(from) == :piece(id)
+        and grid.pieces[id].shape.lands_on(grid.pieces[id].pose, point, from)
+    }
+  } by {
+    square_slides(grid, id, direction, distance, to, point)
+  }
+}
+
+proof fn square_slides<T: Owned>(
+  grid: Grid<T>,
+  id: PieceId,
+  direction: Direction,
+  distance: Size,
+  to: Pose,
+  point: Point,
+) {
+  require grid.pieces.has(id) and grid.pieces[id].shape.points.has(point)
+  require is_slid(to, grid.pieces[id].pose, direction, distance)
+  claim any from: Cell {
+    any cell: Cell {
+      grid.at(from) == :piece(id)
+        and grid.pieces[id].shape.lands_on(grid.pieces[id].pose, point, from)
+        and grid.pieces[id].shape.lands_on(to, point, cell)
+        and cell.is_past(from, direction, distance)
+        and (grid.at(cell) == :outside) == not grid.board.contains(cell)
+    }
+  }
+
+  shape = grid.pieces[id].shape
+  pose = grid.pieces[id].pose
+  from = Cell { x: shape.column(pose, point), y: shape.row(pose, point), layer: pose.layer }
+  cell = Cell { x: shape.column(to, point), y: shape.row(to, point), layer: pose.layer }
+  prove shape.lands_on(pose, point, from)
+  prove grid.at(from) == :piece(id)
+  prove shape.lands_on(to, point, cell) and cell.is_past(from, direction, distance)
+  prove (grid.at(cell) == :outside) == not grid.board.contains(cell)
+}
