@@ -101,10 +101,12 @@ internal fn Limits.furthest(take self) -> Map<PieceId, Size> {
 
 // The claims are written in terms of these definitions, which are never compiled.
 
-// A distance for every piece.
-internal spec data Plan { listed: SpecMap<PieceId, Size>, others: Size }
+// A distance for every piece. The ones that are pushed go one step beyond it.
+internal spec data Plan { listed: Map<PieceId, Size>, others: Size = 0, pushed: List<PieceId> = [] }
 
-internal spec fn Plan.distance(self, id: PieceId) -> Int { @listed.get(id) else @others }
+internal spec fn Plan.distance(self, id: PieceId) -> Int {
+  (@listed.get(id) else @others) + if @pushed.has(id) { 1 } else { 0 }
+}
 
 internal spec fn Plan.keeps_to(self, gap: Slide, leader: PieceId?) -> Bool {
   @distance(gap.piece) <= gap.distance + if leader is some(id) { @distance(id) } else { 0 }

@@ -20,6 +20,7 @@ pub fn Grid.push(edit self, id: PieceId, direction: Direction) -> List<PieceId>
   }
 
   claim (fails NoSuchPiece) == ((old self).piece(id) is none)
+  claim succeeds == (old self).can_be_pushed(id, direction)
 
   group = @push_group(id, direction)
   var moves = Map<PieceId, Pose>()
@@ -49,6 +50,7 @@ pub fn Grid.push_group(self, id: PieceId, direction: Direction) -> List<PieceId>
   }
 
   claim (fails NoSuchPiece) == (@piece(id) is none)
+  claim succeeds == @can_be_pushed(id, direction)
   claim if succeeds { result[0] == id and result.all_distinct(member => member) }
   claim terminates
 
@@ -119,6 +121,11 @@ pub spec fn Grid.forces(self, pushed: PieceId, direction: Direction, other: Piec
   every group: List<PieceId> {
     if group.has(pushed) and @is_closed(group, direction) { group.has(other) }
   }
+}
+
+// Whether a piece is in some group that has nothing just ahead of it but empty cells.
+pub spec fn Grid.can_be_pushed(self, id: PieceId, direction: Direction) -> Bool {
+  any group: List<PieceId> { group.has(id) and @can_slide(group, direction) }
 }
 
 // Whether a group has every piece that's just ahead of one of its members.

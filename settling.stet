@@ -13,16 +13,19 @@ pub fn Grid.settle(edit self, direction: Direction, layer: Int? = none) -> Map<P
   claim every id, distance in result { distance > 0 and (old self).lies_on(id, layer) }
   claim (old self).has_clear_run(direction, result)
 
+  // Nothing is left there that could be pushed that way.
+  claim @is_at_rest(direction, layer)
+
   distances = @free_distances(direction, layer)
   @slide(direction, distances)
+  proof comes_to_rest(old self, self, direction, layer, distances)
   distances
 }
 
 fn Grid.slide(edit self, direction: Direction, distances: Map<PieceId, Size>) {
   proved require every id, _ in distances { @pieces.has(id) }
   proved require @has_clear_run(direction, distances)
-  claim @has_contents_of(old self)
-  claim every id: PieceId { @has_slid(old self, id, direction, distances.get(id) else 0) }
+  claim @is_slid_from(old self, direction, distances)
 
   var moves = Map<PieceId, Pose>()
   for id, distance in distances {
@@ -45,9 +48,10 @@ fn Grid.slide(edit self, direction: Direction, distances: Map<PieceId, Size>) {
 fn Grid.free_distances(self, direction: Direction, layer: Int?) -> Map<PieceId, Size> {
   claim every id, distance in result { distance > 0 and @lies_on(id, layer) }
   claim @has_clear_run(direction, result)
+  claim @are_furthest(result, direction, layer)
 
   distances = @limits(direction, layer).furthest()
-  spec plan = Plan { listed: SpecMap.of(distances), others: Size.largest() }
+  spec plan = Plan { listed: distances, others: Size.largest() }
   prove plan.extends(distances)
   prove every id: PieceId {
     if @lies_on(id, layer) { distances.has(id) }
@@ -162,6 +166,40 @@ pub spec fn Grid.has_clear_run(self, direction: Direction, distances: Map<PieceI
       }
     }
   }
+}
+
+// Whether no piece on the layer can be pushed that way.
+pub spec fn Grid.is_at_rest(self, direction: Direction, layer: Int?) -> Bool {
+  every id: PieceId {
+    if @lies_on(id, layer) { not @can_be_pushed(id, direction) }
+  }
+}
+
+// Whether no plan that fits takes a piece on the layer any further.
+spec fn Grid.are_furthest(
+  self,
+  distances: Map<PieceId, Size>,
+  direction: Direction,
+  layer: Int?,
+) -> Bool {
+  every plan: Plan {
+    every id: PieceId {
+      if @fits(plan, direction, layer) and @lies_on(id, layer) {
+        plan.distance(id) <= (distances.get(id) else 0)
+      }
+    }
+  }
+}
+
+// Whether this grid is the earlier one with its pieces slid that far, and nothing else changed.
+pub spec fn Grid.is_slid_from(
+  self,
+  before: Grid<T>,
+  direction: Direction,
+  distances: Map<PieceId, Size>,
+) -> Bool {
+  @has_contents_of(before)
+    and every id: PieceId { @has_slid(before, id, direction, distances.get(id) else 0) }
 }
 
 // Whether a plan has every piece on the layer stop in time.

@@ -186,3 +186,92 @@ proof fn square_slides<T: Owned>(
   prove shape.lands_on(to, point, cell) and cell.is_past(from, direction, distance)
   prove (grid.at(cell) == :outside) == not grid.board.contains(cell)
 }
+
+// If a group could slide after the pieces had gone furthest, they could have gone further.
+proof fn comes_to_rest<T: Owned>(
+  before: Grid<T>,
+  after: Grid<T>,
+  direction: Direction,
+  layer: Int?,
+  distances: Map<PieceId, Size>,
+) {
+  require after.is_slid_from(before, direction, distances)
+  require before.has_clear_run(direction, distances)
+  require before.are_furthest(distances, direction, layer)
+  claim after.is_at_rest(direction, layer)
+
+  prove every group: List<PieceId> {
+    if after.can_slide(group, direction) {
+      every id in group { not after.lies_on(id, layer) }
+    }
+  } by {
+    plan = Plan { listed: distances, pushed: group }
+    prove every cell: Cell {
+      if before.at(cell) is :piece(_) {
+        before.stays_behind(cell, before.stop_ahead(cell, direction), plan, direction)
+      }
+    } by {
+      step_is_clear(
+        before,
+        after,
+        direction,
+        distances,
+        group,
+        cell,
+        before.stop_ahead(cell, direction),
+      )
+    }
+
+    prove before.fits(plan, direction, layer)
+  }
+}
+
+// A group that can slide after a clear run passes nothing with its next step either.
+proof fn step_is_clear<T: Owned>(
+  before: Grid<T>,
+  after: Grid<T>,
+  direction: Direction,
+  distances: Map<PieceId, Size>,
+  group: [PieceId],
+  from: Cell,
+  to: Cell,
+) {
+  require after.is_slid_from(before, direction, distances)
+  require before.has_clear_run(direction, distances) and after.can_slide(group, direction)
+  require before.at(from) is :piece(_) and before.at(to) != :empty
+  require to.is_ahead_of(from, direction)
+  claim before.stays_behind(from, to, Plan { listed: distances, pushed: group }, direction)
+
+  occupant_slides(before, after, direction, distances, from)
+  occupant_slides(before, after, direction, distances, to)
+}
+
+// What was in a cell is now as far ahead of it as it went, and a wall is still where it was.
+proof fn occupant_slides<T: Owned>(
+  before: Grid<T>,
+  after: Grid<T>,
+  direction: Direction,
+  distances: Map<PieceId, Size>,
+  from: Cell,
+) {
+  require after.is_slid_from(before, direction, distances)
+  claim match before.at(from) {
+    :empty => true
+    :outside | :blocked => after.at(from) == before.at(from)
+    :piece(id) => any to: Cell {
+      after.at(to) == :piece(id) and to.is_past(from, direction, distances.get(id) else 0)
+    }
+  }
+
+  if before.at(from) is :piece(id) {
+    shape = before.pieces[id].shape
+    (was, pose) = (before.pieces[id].pose, after.pieces[id].pose)
+    prove after.has_slid(before, id, direction, distances.get(id) else 0)
+    prove identical(after.piece(id)?.shape, before.piece(id)?.shape)
+    if shape.points.first_where(point => shape.lands_on(was, point, from)) is some(point) {
+      to = Cell { x: shape.column(pose, point), y: shape.row(pose, point), layer: pose.layer }
+      prove after.pieces[id].shape.lands_on(pose, point, to)
+      prove after.at(to) == :piece(id) and to.is_past(from, direction, distances.get(id) else 0)
+    }
+  }
+}
