@@ -4,7 +4,7 @@ pub module
 
 must only panic explicitly
 
-part moving, pushing, settling, proofs/pushing, proofs/settling
+part moving, pushing, settling, proofs/pushing, proofs/repeating, proofs/settling
 
 import ./board as boards { Board }
 import ./geometry

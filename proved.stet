@@ -56,3 +56,58 @@ pub fn make(edit grid: Grid<Parcel>, take change: Change) {
     :settle(direction, layer) => _ = grid.settle(direction, layer)
   }
 }
+
+// A settled copy of a grid, how far settling moved each piece, and how far some pushes did.
+pub data Comparison { settled: Grid<Int>, fallen: Map<PieceId, Size>, pushed: Map<PieceId, Size> }
+
+// Settling ends where repeated pushes would, whatever their order. This settles a copy of the grid,
+// and then pushes any pieces of the original that way, if they're on the layer.
+pub fn push_and_settle(
+  edit grid: Grid<Int>,
+  direction: Direction,
+  layer: Int?,
+  ids: [PieceId],
+) -> Comparison {
+  // The pushes never take a piece further than settling does, so they can't succeed forever.
+  claim every id: PieceId {
+    (result.pushed.get(id) else 0) <= (result.fallen.get(id) else 0)
+  }
+
+  // Once no push would succeed, the two grids have the same pieces in the same places.
+  claim if grid.is_at_rest(direction, layer) { grid.has_pieces_of(result.settled) }
+
+  spec start = grid
+  var twin = copy grid, steps = Map<PieceId, Size>()
+  distances = twin.settle(direction, layer)
+  for id in ids {
+    invariant grid.is_reached_from(start, direction, layer, steps)
+
+    if layer is none or grid.piece(id)?.pose.layer == layer {
+      spec before = grid
+      spec earlier = steps
+      group = grid.push(id, direction) catch _ { continue }
+      steps = one_step_more(steps, group)
+      proof polygrid.push_keeps_to_layer(before, id, direction, layer)
+      proof polygrid.push_extends_run(start, before, direction, earlier, group, steps)
+    }
+  }
+
+  proof polygrid.rest_is_furthest(start, twin, direction, layer, distances, steps)
+  prove if grid.is_at_rest(direction, layer) {
+    every id: PieceId { (distances.get(id) else 0) <= (steps.get(id) else 0) }
+  } by {
+    polygrid.rest_is_furthest(start, grid, direction, layer, steps, distances)
+  }
+
+  Comparison { settled: twin, fallen: distances, pushed: steps }
+}
+
+fn one_step_more(steps: Map<PieceId, Size>, group: [PieceId]) -> Map<PieceId, Size> {
+  claim every id: PieceId {
+    result.get(id) == if group.has(id) { some((steps.get(id) else 0) + 1) } else { steps.get(id) }
+  }
+
+  var more = copy steps
+  for id in group { more[id] = (steps.get(id) else 0) + 1 }
+  more
+}

@@ -79,7 +79,12 @@ proof fn run_is_clear<T: Owned>(
     keeps_order(grid, plan, direction, layer, from, to)
   }
 
-  prove every cell: Cell {
+  cells_share_layer(grid, layer)
+}
+
+// A piece's cells are all on its own layer.
+proof fn cells_share_layer<T: Owned>(grid: Grid<T>, layer: Int?) {
+  claim every cell: Cell {
     if grid.at(cell) is :piece(id) {
       grid.lies_on(id, layer) == (layer is none or layer == cell.layer)
     }
