@@ -39,6 +39,7 @@ internal type Board {
   cells: List<Occupant>,
 }
   claim @cells.size == @layers * @height * @width
+  claim @width <= Size.max_items() and @height <= Size.max_items()
   claim every occupant in @cells { occupant != :outside }
 
 internal fn Board.new(width: Int, height: Int, layers: Int) -> Board fails BadSize {

@@ -16,6 +16,9 @@ internal type Limits {
   followers: Map<PieceId, List<Slide>> = Map(),
 }
   claim is_heap(@walls.items(), is_shorter)
+  claim every _, gaps in @followers {
+    every gap in gaps { gap.distance <= Size.max_items() }
+  }
 
 internal fn Limits.new() -> Limits {
   claim every plan: Plan { result.allow(plan) }
@@ -26,6 +29,7 @@ internal fn Limits.new() -> Limits {
 
 // Notes a gap to the leader, or to a wall if there's none.
 internal fn Limits.add(edit self, gap: Slide, leader: PieceId?) {
+  proved require gap.distance <= Size.max_items()
   claim every plan: Plan {
     @allow(plan) == ((old self).allow(plan) and plan.keeps_to(gap, leader))
   }
@@ -45,6 +49,8 @@ internal fn Limits.add(edit self, gap: Slide, leader: PieceId?) {
 // path from the walls, which Dijkstra's algorithm finds without repeating pushes, even among
 // interlocked pieces.
 internal fn Limits.furthest(take self) -> Map<PieceId, Size> {
+  proved require @are_bounded()
+
   // The distances keep to the limits, however far the pieces that were left out go.
   claim every plan: Plan {
     if plan.extends(result) { (old self).allow(plan) }
@@ -77,6 +83,10 @@ internal fn Limits.furthest(take self) -> Map<PieceId, Size> {
     invariant all.are_noted(queue.items(), distances)
 
     if distances.has(limit.piece) { continue }
+
+    // The limits would let all the pieces that are left go this far, so it's not far.
+    prove all.allow(Plan { listed: distances, others: limit.distance })
+    prove limit.distance <= Size.max_items()
     distances[limit.piece] = limit.distance
     gaps = followers.swap_remove(limit.piece) else []
     spec before = queue.items()
@@ -91,8 +101,7 @@ internal fn Limits.furthest(take self) -> Map<PieceId, Size> {
         is_noted(done.piece, limit.distance + done.distance, queue.items(), distances)
       }
 
-      distance = Size.of(limit.distance + gap.distance) else panic("both are within the grid")
-      queue.push(Slide { ..gap, distance }, is_shorter)
+      queue.push(Slide { ..gap, distance: limit.distance + gap.distance }, is_shorter)
     }
   }
 
@@ -132,6 +141,15 @@ internal spec fn Limits.allow(self, plan: Plan) -> Bool {
 internal spec fn Limits.restrict(self, id: PieceId) -> Bool {
   (any gap in @walls.items() { gap.piece == id }) or any _, gaps in @followers {
     any gap in gaps { gap.piece == id }
+  }
+}
+
+// Whether no piece that has a limit could go further than a grid can be long.
+internal spec fn Limits.are_bounded(self) -> Bool {
+  every plan: Plan {
+    every id: PieceId {
+      if @allow(plan) and @restrict(id) { plan.distance(id) <= Size.max_items() }
+    }
   }
 }
 

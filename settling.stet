@@ -15,6 +15,8 @@ pub fn Grid.settle(edit self, direction: Direction, layer: Int? = none) -> Map<P
 
   // Nothing is left there that could be pushed that way.
   claim @is_at_rest(direction, layer)
+  claim terminates
+  claim never panics
 
   distances = @free_distances(direction, layer)
   @slide(direction, distances)
@@ -50,18 +52,26 @@ fn Grid.free_distances(self, direction: Direction, layer: Int?) -> Map<PieceId, 
   claim @has_clear_run(direction, result)
   claim @are_furthest(result, direction, layer)
 
-  distances = @limits(direction, layer).furthest()
-  spec plan = Plan { listed: distances, others: Size.largest() }
-  prove plan.extends(distances)
-  prove every id: PieceId {
-    if @lies_on(id, layer) { distances.has(id) }
+  prove every plan: Plan {
+    every id: PieceId {
+      if @fits(plan, direction, layer) and @lies_on(id, layer) {
+        plan.distance(id) < Size.max_items()
+      }
+    }
   } by {
     stays_inside(self, plan, direction, layer, id)
   }
 
+  distances = @limits(direction, layer).furthest()
+  spec found = Plan { listed: distances, others: Size.largest() }
+  prove found.extends(distances)
+  prove every id: PieceId {
+    if @lies_on(id, layer) { distances.has(id) }
+  }
+
   moving = distances.filter((_, distance) => distance > 0)
   prove every id: PieceId { (moving.get(id) else 0) == (distances.get(id) else 0) }
-  proof run_is_clear(self, plan, direction, layer, moving)
+  proof run_is_clear(self, found, direction, layer, moving)
   moving
 }
 
@@ -130,7 +140,7 @@ fn Grid.look_ahead(self, from: Cell, direction: Direction) -> (Size, Obstacle) {
   proved require @board.contains(from)
   claim @stop_ahead(from, direction).is_past(from, direction, result.0 + 1)
   claim @obstacle_at(@stop_ahead(from, direction)) == result.1
-  claim never panics
+  claim result.0 <= Size.max_items()
 
   var cell = from
   for gap in 0..max(@width(), @height()) {

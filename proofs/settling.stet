@@ -20,6 +20,7 @@ proof fn keeps_order<T: Owned>(
   stop = grid.stop_ahead(from, direction)
   prove grid.stays_behind(from, stop, plan, direction)
   if stop != to and grid.at(stop) is :piece(_) {
+    cells_share_layer(grid, layer)
     keeps_order(grid, plan, direction, layer, stop, to)
   }
 }
