@@ -1,4 +1,5 @@
-import polygrid { Grid, Pose, Shape }
+import polygrid { Cell, Direction, Grid, PieceId, Point, Pose, Rotation, Shape }
+import random
 import ./pictures { grid_of, id_of, rows_of }
 
 test "pieces fall onto the floor, onto blocked cells and onto each other" {
@@ -72,4 +73,71 @@ test "one layer can settle while the others stay" {
   expect rows_of(grid, 0) == [".", ".", "a"] and rows_of(grid, 1) == ["b", ".", "."]
   _ = grid.settle(:up)
   expect rows_of(grid, 0) == ["a", ".", "."]
+}
+
+test "settling a layer that the grid doesn't have moves nothing" {
+  var grid = grid_of(["a."])
+  expect grid.settle(:right, layer: each(-1, 1, Int.max_value())).is_empty()
+  expect rows_of(grid) == ["a."]
+}
+
+test "a long chain with gaps in it closes up at the far edge" {
+  count = 20_000
+  var grid = Grid<Int>(3 * count, 1)
+  dot = Shape.parse("#")
+  ids = List.filled_by(count, n => grid.place(dot, Pose(2 * n, 0), n))
+  distances = grid.settle(:right)
+  for n, id in ids {
+    expect distances[id] == 2 * count - n and grid.at(Cell(2 * count + n, 0)) == :piece(id)
+  }
+}
+
+// These grids are too large for the plain model, so the pushes are the grid's own.
+test "settling agrees with pushes on wide, tall and crowded grids" (seed: u64) {
+  var rng = random.new(seed)
+  (width, height) = [(60, 3), (3, 60), (20, 20)][rng.below(3)]
+  var grid = scattered(width, height, edit rng), pushed = copy grid
+  direction = Direction.all[rng.below(4)]
+  layer = if rng.below(2) == 0 { none } else { some(rng.below(2)) }
+  expect grid.settle(direction, layer) == push_until_stuck(edit pushed, direction, layer, edit rng)
+  for id in grid.ids() { expect grid.piece(id) == pushed.piece(id) }
+}
+
+// Returns two layers with a few blocked cells, and pieces whose squares are spread out so that they
+// often interlock.
+fn scattered(width: Int, height: Int, edit rng: random.Rng) -> Grid<Int> {
+  var grid = Grid<Int>(width, height, layers: 2)
+  for _ in 0..rng.below(8) {
+    grid.block(Cell(rng.below(width), rng.below(height), rng.below(2)))
+  }
+
+  for n in 0..rng.below(200) {
+    squares = List.filled_by(1 + rng.below(5), _ => Point(rng.below(6), rng.below(3)))
+    pose = Pose(rng.below(width), rng.below(height), rng.below(2), Rotation.all[rng.below(4)])
+    _ = grid.place(Shape.of(squares), pose, n) catch _ { continue }
+  }
+
+  grid
+}
+
+// Pushes the pieces in a random order until none can be, and returns how often each one moved.
+fn push_until_stuck(
+  edit grid: Grid<Int>,
+  direction: Direction,
+  layer: Int?,
+  edit rng: random.Rng,
+) -> Map<PieceId, Size> {
+  var ids = grid.ids().filter(id => layer is none or grid.piece(id)?.pose.layer == layer)
+  var distances = Map<PieceId, Size>(), is_moving = true
+  while is_moving {
+    is_moving = false
+    rng.shuffle(edit ids)
+    for id in ids {
+      moved = grid.push(id, direction) catch _ { continue }
+      for member in moved { distances.get_or_insert(member, 0) += 1 }
+      is_moving = true
+    }
+  }
+
+  distances
 }
