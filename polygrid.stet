@@ -76,6 +76,12 @@ Obstacle is Shown {
 
 // Makes an empty grid. Memory for all of its cells is allocated at once.
 pub fn Grid.new(width: Int, height: Int, layers: Int = 1) -> Grid<T> fails BadSize {
+  claim succeeds
+    == (width > 0 and height > 0 and layers > 0 and layers * height * width <= Size.max_items())
+  claim if succeeds {
+    result.width() == width and result.height() == height and result.layers() == layers
+  }
+
   claim if succeeds {
     every cell: Cell {
       is_inside = 0 <= cell.x < width and 0 <= cell.y < height and 0 <= cell.layer < layers
@@ -96,6 +102,8 @@ pub fn Grid.count(self) -> Size { @pieces.size }
 // Returns the ids of all the pieces, in the order they were placed.
 pub fn Grid.ids(self) -> List<PieceId> {
   claim every id: PieceId { result.has(id) == (@piece(id) is not none) }
+  claim result.size == @count()
+    and every i in 1..result.size { result[i - 1].number < result[i].number }
 
   @pieces.keys().sorted()
 }
@@ -113,6 +121,8 @@ pub fn Grid.obstacles(self, shape: Shape, pose: Pose) -> List<Obstacle> {
   claim every obstacle: Obstacle {
     result.has(obstacle) == @is_in_the_way(obstacle, shape, pose)
   }
+
+  claim result.all_distinct(obstacle => obstacle)
 
   // Such a shape is wholly outside, and its cells' coordinates could overflow.
   if pose.x >= @width() or pose.y >= @height() { return [:edge] }

@@ -22,6 +22,7 @@ pub fn Grid.push(edit self, id: PieceId, direction: Direction) -> List<PieceId>
   claim (fails NoSuchPiece) == ((old self).piece(id) is none)
   claim succeeds == (old self).can_be_pushed(id, direction)
   claim if succeeds { (old self).can_slide(result, direction) }
+  claim if succeeds { result[0] == id and result.all_distinct(member => member) }
 
   group = @push_group(id, direction)
   var moves = Map<PieceId, Pose>()
