@@ -45,3 +45,21 @@ test "two rotations add up" {
   (first, second) = (each(Rotation.all), each(Rotation.all))
   expect ell.rotated(first).rotated(second) == ell.rotated(first.plus(second))
 }
+
+test "a picture has a square for each #" (rows: List<List<Bool>>) {
+  gap = each(".", " ")
+  picture = rows.map(row => row.map(is_square => if is_square { "#" } else { gap }).join(""))
+  var squares = List<Point>()
+  for y, row in rows {
+    for x, is_square in row {
+      if is_square { squares.push(Point(x, y)) }
+    }
+  }
+
+  text = picture.join(each("\n", "\r\n"))
+  if squares.is_empty() {
+    expect Shape.parse(text) fails :empty
+  } else {
+    expect Shape.parse(text) == Shape.of(squares)
+  }
+}

@@ -71,10 +71,11 @@ fn Game.place(edit self) {
   squares = List.filled_by(1 + @rng.below(4), _ => Point(@rng.below(reach), @rng.below(3)))
   (shape, pose, value) = (Shape.of(squares), @any_pose(), @rng.below(1000))
   obstacles = @grid.obstacles(shape, pose)
-  expected = @model.obstacles(cells_of(squares, pose))
-  expect Set.of(obstacles) == expected and obstacles.size == expected.size
+  in_reading_order = squares.sorted_by(point => (point.y, point.x))
+  expected = @model.obstacles(cells_of(in_reading_order, pose)).keys()
+  expect obstacles == expected
   id = @grid.place(shape, pose, value) catch obstacle {
-    expect expected.has(obstacle)
+    expect expected.first() == obstacle
     return
   }
 
