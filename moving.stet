@@ -26,6 +26,12 @@ pub fn Grid.move(edit self, id: PieceId, to: Pose) fails Stuck | NoSuchPiece {
 
   var moves = Map<PieceId, Pose>()
   moves[id] = to
+  prove every other: PieceId {
+    every cell: Cell {
+      other == id or @would_cover(moves, other, cell) == (@at(cell) == :piece(other))
+    }
+  }
+
   @move_all(moves)
 }
 

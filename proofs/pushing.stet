@@ -37,6 +37,19 @@ proof fn group_has_room<T: Owned>(
       square_steps(grid, id, direction, to, point)
     }
   }
+
+  // A piece that stays isn't ahead of a member, and two members can't step onto the same cell.
+  prove every id: PieceId {
+    every cell: Cell {
+      if grid.would_cover(moves, id, cell) {
+        if group.has(id) {
+          grid.steps_onto(id, direction, cell)
+        } else {
+          grid.at(cell) == :piece(id)
+        }
+      }
+    }
+  }
 }
 
 spec fn Grid.steps_onto(self, id: PieceId, direction: Direction, cell: Cell) -> Bool {
