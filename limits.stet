@@ -84,7 +84,7 @@ internal fn Limits.furthest(take self) -> Map<PieceId, Size> {
 
     if distances.has(limit.piece) { continue }
 
-    // The limits would let all the pieces that are left go this far, so it's not far.
+    // The limits would let all the pieces that are left go this far, so the sums below fit.
     prove all.allow(Plan { listed: distances, others: limit.distance })
     prove limit.distance <= Size.max_items()
     distances[limit.piece] = limit.distance
@@ -110,7 +110,8 @@ internal fn Limits.furthest(take self) -> Map<PieceId, Size> {
 
 // The claims are written in terms of these definitions, which are never compiled.
 
-// A distance for every piece. The ones that are pushed go one step beyond it.
+// A distance for every piece, which is the listed one or else that of the others. The pieces that
+// are pushed go one step beyond it.
 internal spec data Plan { listed: Map<PieceId, Size>, others: Size = 0, pushed: List<PieceId> = [] }
 
 internal spec fn Plan.distance(self, id: PieceId) -> Int {

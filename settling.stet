@@ -63,14 +63,14 @@ fn Grid.free_distances(self, direction: Direction, layer: Int?) -> Map<PieceId, 
   }
 
   distances = @limits(direction, layer).furthest()
+
+  // A piece that the search missed could go any distance, so it missed none.
   spec found = Plan { listed: distances, others: Size.largest() }
-  prove found.extends(distances)
   prove every id: PieceId {
     if @lies_on(id, layer) { distances.has(id) }
   }
 
   moving = distances.filter((_, distance) => distance > 0)
-  prove every id: PieceId { (moving.get(id) else 0) == (distances.get(id) else 0) }
   proof run_is_clear(self, found, direction, layer, moving)
   moving
 }

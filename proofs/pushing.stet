@@ -73,7 +73,5 @@ proof fn square_steps<T: Owned>(
   shape = grid.pieces[id].shape
   pose = grid.pieces[id].pose
   from = Cell { x: shape.column(pose, point), y: shape.row(pose, point), layer: pose.layer }
-  prove shape.lands_on(pose, point, from)
   prove grid.at(from) == :piece(id)
-  prove shape.lands_on(to, point, from.step(direction))
 }

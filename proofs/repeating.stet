@@ -61,6 +61,8 @@ internal proof fn push_keeps_to_layer<T: Owned>(
   group = grid.pieces.keys().filter(other => grid.lies_on(other, layer))
   prove every other: PieceId { group.has(other) == grid.lies_on(other, layer) }
   cells_share_layer(grid, layer)
+
+  // A forced piece is in every closed group that has the pushed one.
   prove grid.is_closed(group, direction)
 }
 
@@ -113,8 +115,6 @@ proof fn occupant_came<T: Owned>(
   }
 
   if after.at(cell) is :piece(id) {
-    prove after.has_slid(before, id, direction, distances.get(id) else 0)
-    prove identical(after.piece(id)?.shape, before.piece(id)?.shape)
     cells_slide(before, id, direction, distances.get(id) else 0, after.pieces[id].pose)
   }
 }

@@ -18,7 +18,6 @@ proof fn keeps_order<T: Owned>(
   claim grid.stays_behind(from, to, plan, direction)
 
   stop = grid.stop_ahead(from, direction)
-  prove grid.stays_behind(from, stop, plan, direction)
   if stop != to and grid.at(stop) is :piece(_) {
     cells_share_layer(grid, layer)
     keeps_order(grid, plan, direction, layer, stop, to)
@@ -40,7 +39,6 @@ proof fn stays_inside<T: Owned>(
   point = piece.shape.points[0]
   (x, y) = (piece.shape.column(piece.pose, point), piece.shape.row(piece.pose, point))
   from = Cell { x, y, layer: piece.pose.layer }
-  prove piece.shape.lands_on(piece.pose, point, from)
   prove grid.at(from) == :piece(id)
   beyond = match direction {
     :up => Cell { ..from, y: -1 }
@@ -163,6 +161,7 @@ proof fn cells_slide<T: Owned>(
   }
 }
 
+// The same for one square, whose new cell may be outside the grid.
 proof fn square_slides<T: Owned>(
   grid: Grid<T>,
   id: PieceId,
@@ -187,10 +186,7 @@ proof fn square_slides<T: Owned>(
   pose = grid.pieces[id].pose
   from = Cell { x: shape.column(pose, point), y: shape.row(pose, point), layer: pose.layer }
   cell = Cell { x: shape.column(to, point), y: shape.row(to, point), layer: pose.layer }
-  prove shape.lands_on(pose, point, from)
-  prove grid.at(from) == :piece(id)
   prove shape.lands_on(to, point, cell) and cell.is_past(from, direction, distance)
-  prove (grid.at(cell) == :outside) == not grid.board.contains(cell)
 }
 
 // If a group could slide after the pieces had gone furthest, they could have gone further.
