@@ -47,21 +47,47 @@ Make a shape with `Shape.parse(picture)`, `Shape.rectangle(width, height)` or `S
 | `check_moves(moves)`, `push_group(id, direction)` | Answer as `move_all` and `push` would, but move nothing. |
 | `settle(direction, layer = none)` | Slides everything as far as repeated pushes would, on one layer or all. Returns how far each piece that moved went. |
 
-A move or a push that's prevented fails with `Stuck { piece, obstacle }`, and one with a removed id fails with `NoSuchPiece`. A call that fails leaves the grid as it was. A refused `place` drops its value, so ask `obstacles` first if that can't be copied. A grid is an ordinary value, so a copy of it serves for undo or for a search.
+A move or a push that's prevented fails with `Stuck { piece, obstacle }`, and one with a removed id fails with `NoSuchPiece`. A call that fails leaves the grid as it was. A refused `place` drops its value, so ask `obstacles` first if that can't be copied. A grid can be copied if its values can, and a copy serves for undo or for a search.
 
 `at` takes constant time. Placing, moving and pushing take time in proportion to the cells of the pieces involved. `settle` moves each piece once, however far it goes. Memory grows with width × height × layers. bench/main.stet times a grid of a million cells, where settling 96,000 pieces took about 0.4 s.
 
 ## What's proved
+**The grid**
 - No two pieces share a cell on the same layer, and none lies on a blocked cell or over the edge.
 - `at` names a piece for exactly the cells that the piece's `cells()` lists.
-- `place` succeeds exactly when all the shape's cells are empty, and `obstacles` lists exactly what's in the way. Placing or removing a piece leaves the other pieces, their values and the blocked cells alone, and no id is issued twice.
-- `move_all` succeeds exactly when its pieces exist and the result would be legal. Then it makes those moves and no other change. Otherwise it changes nothing, and the obstacle that it names is really in the way.
-- A push moves exactly the pieces that it forces, by one cell each. Or it moves nothing, and names a forced piece that's right up against the edge or a blocked cell, along with that obstacle. The search for those pieces always ends.
-- `settle` only slides pieces in its direction, by the distances that it reports.
+- A piece keeps its shape until it's removed, and its value until you change or remove it. No id is issued twice, and `ids()` lists the pieces in the order they were placed.
+- `place` succeeds exactly when all the shape's cells are empty, and `obstacles` lists exactly what's in the way, once each. Placing or removing a piece leaves the other pieces, their values and the blocked cells alone.
+- `block` succeeds exactly when its cell is empty or blocked already, and otherwise names the edge or the piece that's there. It and `unblock` change no other cell, and no piece or value.
 
-The proofs are for calls that return, and are checked for a grid of Int values.
+**Moves and pushes**
+- `move_all` succeeds exactly when its pieces exist and the result would be legal. Then it makes those moves and no other change. Otherwise it changes nothing, and the obstacle that it names is really in the way.
+- The same goes for `move` and `rotate`, which succeed exactly when the piece would cover only empty cells and its own. `rotate` adds its turn to the pose's rotation, and keeps the rest of the pose.
+- A push moves exactly the pieces that it forces, by one cell each, and lists each once. Or it moves nothing, and names a forced piece that's right up against the edge or a blocked cell, along with that obstacle. The search for those pieces always ends.
+
+**Settling**
+- `settle` only slides pieces in its direction, by the distances that it reports, and only on the layer it's given.
+- No piece passes through the edge, a blocked cell or another piece, and afterward no piece on that layer can be pushed that way.
+- Pushing those pieces that way in any order, until none can be pushed, leaves each just where `settle` does.
+- `settle` always ends, and never panics.
+
+**Shapes**
+- A shape has at least one square, in reading order, with no repeats and no empty margin. So a pose's x and y are the least x and y of the cells that the piece covers.
+- `Shape.of` has just the squares that it was given, all shifted alike, and fails only if there are none or they're too far apart. `Shape.rectangle` has every square of its rectangle, and no others.
+- `shape.rotated(rotation).points`, drawn from a pose's x and y, are exactly the cells that the shape would cover in that pose.
+
+**Where the proofs stop**
+- They're for calls that return, except where the list says more, and don't cover running out of memory.
+- Generic code is proved for particular types. Each call that changes a grid is proved for a value that owns memory and can't be copied (proved.stet). Making a grid, `ids()` and the comparison of `settle` with pushes are proved for Int values.
+- The claims define the cells that a shape covers by the same formulas as the code, so that `:clockwise` really turns clockwise is only tested.
 
 ## What's only tested or checked at run time
-These are tested by examples, and by comparing random games with a slow, plain model (tests/agreement.tests):
-- That `settle` stops where repeated pushes would, passes through nothing and keeps to the layer it's given. That the pieces have room where they stop is checked on every call, which would panic otherwise.
-- Making shapes, when `move` and `rotate` succeed (both call `move_all`), the pose that `rotate` picks, the order of the lists that calls return, and that those lists have no repeats.
+These are tested by examples, and by drawn inputs:
+- That each rotation turns the way that its name says, against a slow, plain model that plays random games beside a real grid (tests/agreement.tests).
+- That `obstacles` is in reading order, and that `place` names the first of them, against the same model.
+- That `Shape.parse` reads a picture correctly.
+
+These are tested only by examples:
+- The order of a push's list, after the pushed piece, and which obstacle a move or a push names if there are several.
+- That a value is dropped once, and only by a refused `place` or along with its grid (tests/unique.tests).
+
+None of the rules above depends on a check at run time. The times and the memory use are measured by hand with bench/main.stet.

@@ -4,7 +4,7 @@
 import ./polygrid { Cell, Direction, Grid, PieceId, Pose, Rotation, Shape }
 
 // A value that owns memory and can't be copied. A generic function is proved for the types that
-// it's called with, so the laws below have the grid's other claims proved for this one too.
+// it's called with, so the claims of each call that `make` makes are proved for this one too.
 pub unique type Parcel { label: Text }
 
 // Every call that changes a grid.
