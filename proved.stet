@@ -32,6 +32,26 @@ pub fn remove_then_change(edit grid: Grid<Parcel>, id: PieceId, take changes: Li
   }
 }
 
+// Nor does the id of a piece that an undo took away, whatever grid it went back to.
+pub fn undo_then_change(
+  edit grid: Grid<Parcel>,
+  id: PieceId,
+  take saved: Grid<Parcel>,
+  take changes: List<Change>,
+) {
+  claim if (old grid).has_issued(id) and (old saved).piece(id) is none {
+    grid.piece(id) is none and grid.value(id) is none
+  }
+
+  spec is_gone = grid.has_issued(id) and saved.piece(id) is none
+  grid = saved
+  for change in take changes {
+    invariant if is_gone { grid.has_issued(id) and grid.piece(id) is none }
+
+    make(edit grid, change) catch _ { continue }
+  }
+}
+
 // Whether a change succeeds or fails, a piece keeps its shape unless it's the one that's removed,
 // and its value unless it's the one that's removed or relabeled.
 pub fn make(edit grid: Grid<Parcel>, take change: Change) {

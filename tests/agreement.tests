@@ -10,7 +10,13 @@ const width = 6
 const height = 5
 const layers = 2
 
-type Game { grid: Grid<Int>, model: Model, rng: random.Rng, issued: List<PieceId> = [] }
+type Game {
+  grid: Grid<Int>,
+  model: Model,
+  rng: random.Rng,
+  issued: List<PieceId> = [],
+  history: List<(Grid<Int>, Model)> = [],
+}
 
 test "a grid agrees with the plain model" (seed: u64) {
   var game = Game {
@@ -22,6 +28,7 @@ test "a grid agrees with the plain model" (seed: u64) {
   // Most placements are refused, so it takes a run of them to get a crowded grid.
   for _ in 0..30 { game.place() }
   for _ in 0..40 {
+    game.history.push((game.grid, game.model))
     game.step()
     game.compare()
   }
@@ -30,13 +37,14 @@ test "a grid agrees with the plain model" (seed: u64) {
 fn Game.step(edit self) {
   id = @rng.choice(@issued) else return @place()
   direction = Direction.all[@rng.below(4)]
-  match @rng.below(16) {
+  match @rng.below(17) {
     0..=2 => @place()
     3 => @remove(id)
     4 => @toggle_wall()
     5 => @rotate(id)
     6..=8 => @move_several()
     9 => @settle(direction)
+    10 => @go_back()
     else => @push(id, direction)
   }
 }
@@ -87,6 +95,13 @@ fn Game.place(edit self) {
 fn Game.remove(edit self, id: PieceId) {
   expect @grid.remove(id) == @model.find(id)?.value
   @model.pieces.retain(piece => piece.id != id)
+}
+
+// Returns to any earlier turn, even one that was undone, so this is a redo as well as an undo.
+fn Game.go_back(edit self) {
+  (grid, model) = @history[@rng.below(@history.size)]
+  @grid = grid
+  @model = model
 }
 
 fn Game.toggle_wall(edit self) {
