@@ -11,7 +11,7 @@
 3. A push moves exactly the pieces that it forces, by one cell each, or moves nothing and names the obstacle.
 4. A placement or a move is refused only if something is really in the way, and a refused call changes nothing. Simultaneous moves all happen, or none does.
 5. Settling ends where repeated pushes would, with nothing left that can be pushed that way.
-6. A piece keeps its shape and its value until it's removed, and its id never comes to mean another piece.
+6. A piece keeps its shape and its value until it's removed, and its id never comes to mean another piece, even after an undo by `restore`.
 
 ## Other rules that a user would notice
 - When several things are in the way of a placement, a move or a push, the failure names the first one found. `obstacles` lists a placement's in the reading order of the unrotated shape.

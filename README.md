@@ -46,8 +46,11 @@ Make a shape with `Shape.parse(picture)`, `Shape.rectangle(width, height)` or `S
 | `push(id, direction)` | Slides a piece one cell `:up`, `:down`, `:left` or `:right`, with all that it forces. Returns the pieces that moved. |
 | `check_moves(moves)`, `push_group(id, direction)` | Answer as `move_all` and `push` would, but move nothing. |
 | `settle(direction, layer = none)` | Slides everything as far as repeated pushes would, on one layer or all. Returns how far each piece that moved went. |
+| `restore(saved)` | Goes back to a copy of the grid, for an undo or a redo. |
 
-A move or a push that's prevented fails with `Stuck { piece, obstacle }`, and one with a removed id fails with `NoSuchPiece`. A call that fails leaves the grid as it was. A refused `place` drops its value, so ask `obstacles` first if that can't be copied. A grid can be copied if its values can, and a copy serves for undo or for a search.
+A move or a push that's prevented fails with `Stuck { piece, obstacle }`, and one with a removed id fails with `NoSuchPiece`. A call that fails leaves the grid as it was. A refused `place` drops its value, so ask `obstacles` first if that can't be copied.
+
+A grid can be copied if its values can, and a copy serves for undo or for a search. To undo, keep `saved = copy grid`, and later call `grid.restore(saved)`. Don't write `grid = saved`, since the ids of the pieces that were undone would then be issued again.
 
 `at` takes constant time. Placing, moving and pushing take time in proportion to the cells of the pieces involved. `settle` moves each piece once, however far it goes. Memory grows with width × height × layers. bench/main.stet times a grid of a million cells, where settling 96,000 pieces took about 0.4 s.
 
@@ -58,6 +61,7 @@ A move or a push that's prevented fails with `Stuck { piece, obstacle }`, and on
 - A piece keeps its shape until it's removed, and its value until you change or remove it. No id is issued twice, and `ids()` lists the pieces in the order they were placed.
 - `place` succeeds exactly when all the shape's cells are empty, and `obstacles` lists exactly what's in the way, once each. Placing or removing a piece leaves the other pieces, their values and the blocked cells alone.
 - `block` succeeds exactly when its cell is empty or blocked already, and otherwise names the edge or the piece that's there. It and `unblock` change no other cell, and no piece or value.
+- `restore` gives a grid the saved one's cells, pieces and values. The id of a piece that it takes away finds nothing, unless a later `restore` brings it back.
 
 **Moves and pushes**
 - `move_all` succeeds exactly when its pieces exist and the result would be legal. Then it makes those moves and no other change. Otherwise it changes nothing, and the obstacle that it names is really in the way.
@@ -88,6 +92,6 @@ These are tested by examples, and by drawn inputs:
 
 These are tested only by examples:
 - The order of a push's list, after the pushed piece, and which obstacle a move or a push names if there are several.
-- That a value is dropped once, and only by a refused `place` or along with its grid (tests/unique.tests).
+- That a value is dropped once, and only by a refused `place`, by a `restore` that replaces it or along with its grid (tests/unique.tests).
 
 None of the rules above depends on a check at run time. The times and the memory use are measured by hand with bench/main.stet.

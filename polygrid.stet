@@ -221,6 +221,20 @@ pub fn Grid.unblock(edit self, cell: Cell) {
   if @at(cell) == :blocked { @board.set(cell, :empty) }
 }
 
+// Goes back to a saved copy, for an undo or a redo. Assigning the copy would also wind back the
+// count of ids, so that the id of a piece that was undone would come to mean the next one placed.
+pub fn Grid.restore(edit self, take saved: Grid<T>) {
+  claim @has_pieces_of(old saved) and @board.has_walls_of((old saved).board)
+  claim every cell: Cell { @at(cell) == (old saved).at(cell) }
+  claim every id: PieceId {
+    @has_issued(id) == ((old self).has_issued(id) or (old saved).has_issued(id))
+  }
+
+  next_number = max(@next_number, saved.next_number)
+  self = saved
+  @next_number = next_number
+}
+
 // The claims are written in terms of these definitions, which are never compiled.
 
 // Whether an id has been given to a piece, which may since have been removed.

@@ -7,7 +7,7 @@ import ./polygrid { Cell, Direction, Grid, PieceId, Pose, Rotation, Shape }
 // it's called with, so the claims of each call that `make` makes are proved for this one too.
 pub unique type Parcel { label: Text }
 
-// Every call that changes a grid.
+// Every call that changes a grid, apart from `restore`, which has a law of its own.
 pub type Change =
   | place(Shape, Pose, Parcel)
   | remove(PieceId)
@@ -44,7 +44,7 @@ pub fn undo_then_change(
   }
 
   spec is_gone = grid.has_issued(id) and saved.piece(id) is none
-  grid = saved
+  grid.restore(saved)
   for change in take changes {
     invariant if is_gone { grid.has_issued(id) and grid.piece(id) is none }
 

@@ -100,7 +100,7 @@ fn Game.remove(edit self, id: PieceId) {
 // Returns to any earlier turn, even one that was undone, so this is a redo as well as an undo.
 fn Game.go_back(edit self) {
   (grid, model) = @history[@rng.below(@history.size)]
-  @grid = grid
+  @grid.restore(grid)
   @model = model
 }
 

@@ -1,15 +1,30 @@
 // Going back to an earlier copy of a grid.
 
-import polygrid { Grid, Pose, Shape }
-import ./pictures { grid_of, rows_of }
+import polygrid { Cell, Pose, Shape }
+import ./pictures { grid_of, id_of, rows_of }
 
 test "the id of a piece that was undone doesn't find the next one that's placed" {
   var grid = grid_of(["a.."])
   dot = Shape.parse("#")
   saved = copy grid
   undone = grid.place(dot, Pose(1, 0), 'b')
-  grid = saved
+  grid.restore(saved)
   _ = grid.place(dot, Pose(2, 0), 'c')
   expect grid.remove(undone) is none
   expect rows_of(grid) == ["a.c"]
+}
+
+test "an undo brings back pieces and blocked cells, and a redo keeps the ids" {
+  var grid = grid_of(["a#."])
+  a = id_of(grid, 'a')
+  before = copy grid
+  _ = grid.remove(a)
+  grid.unblock(Cell(1, 0))
+  b = grid.place(Shape.parse("##"), Pose(0, 0), 'b')
+  after = copy grid
+
+  grid.restore(before)
+  expect rows_of(grid) == ["a#."] and grid.ids() == [a]
+  grid.restore(after)
+  expect rows_of(grid) == ["bb."] and grid.ids() == [b]
 }

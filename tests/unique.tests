@@ -67,3 +67,11 @@ test "dropping a grid drops each of its values once" {
   fill_and_drop_a_grid()
   expect Bin.names.sorted() == ["a", "b"]
 }
+
+test "restoring drops the values that it replaces, and no others" {
+  var grid = Grid<Parcel>(2, 1), saved = Grid<Parcel>(2, 1)
+  _ = put(edit grid, 0, "a")
+  b = put(edit saved, 0, "b")
+  grid.restore(saved)
+  expect Bin.names == ["a"] and grid.value(b)?.name == "b"
+}
