@@ -88,10 +88,11 @@ A grid can be copied if its values can, and a copy serves for undo or for a sear
 These are tested by examples, and by drawn inputs:
 - That each rotation turns the way that its name says, against a slow, plain model that plays random games beside a real grid (tests/agreement.tests).
 - That `obstacles` is in reading order, and that `place` names the first of them, against the same model.
-- That `Shape.parse` reads a picture correctly.
+- That each piece in a push's list comes after one that pushes it, against the same model.
+- That `Shape.parse` reads a picture correctly, and refuses other marks.
 
 These are tested only by examples:
-- The order of a push's list, after the pushed piece, and which obstacle a move or a push names if there are several.
+- Which obstacle a move or a push names if there are several.
 - That a value is dropped once, and only by a refused `place`, by a `restore` that replaces it or along with its grid (tests/unique.tests).
 
 None of the rules above depends on a check at run time. The times and the memory use are measured by hand with bench/main.stet.

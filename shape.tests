@@ -63,3 +63,9 @@ test "a picture has a square for each #" (rows: List<List<Bool>>) {
     expect Shape.parse(text) == Shape.of(squares)
   }
 }
+
+test "any other ASCII mark in a picture is refused, and named" {
+  mark = Char(u8(each(0..128)))
+  if mark is '#' | '.' | ' ' | '\n' { return }
+  expect Shape.parse("#.\n#{mark}#") fails :unknown_mark(mark)
+}

@@ -146,9 +146,13 @@ fn Game.move_several(edit self) {
 fn Game.push(edit self, id: PieceId, direction: Direction) {
   var after = copy @model
   forced = if after.find(id) is none { Set.of([id]) } else { after.shove(id, direction) }
+  before = copy @model
   @attempt(after, forced, (edit grid) => {
     group = grid.push(id, direction)
     expect Set.of(group) == forced and group.size == forced.size and group[0] == id
+    for at in 1..group.size {
+      expect group[..at].any(earlier => before.runs_into(earlier, group[at], direction))
+    }
   })
 }
 

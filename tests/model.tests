@@ -81,19 +81,29 @@ pub fn Model.collisions(self, id: PieceId) -> Set<Obstacle> {
 
 pub fn Model.is_legal(self) -> Bool { @pieces.all(piece => @collisions(piece.id).is_empty()) }
 
+// Slides one piece by a cell, whatever is there.
+fn Model.nudge(edit self, id: PieceId, direction: Direction) {
+  edit piece = @find(id) else panic("{id} isn't in the model")
+  match direction {
+    :up => piece.pose.y -= 1
+    :down => piece.pose.y += 1
+    :left => piece.pose.x -= 1
+    :right => piece.pose.x += 1
+  }
+}
+
+pub fn Model.runs_into(self, id: PieceId, other: PieceId, direction: Direction) -> Bool {
+  var after = copy self
+  after.nudge(id, direction)
+  after.collisions(id).has(:piece(other))
+}
+
 // Slides a piece, and then any piece that gets run into, until no two overlap. Returns the pieces
 // that slid, which may now be on a wall or over the edge.
 pub fn Model.shove(edit self, id: PieceId, direction: Direction) -> Set<PieceId> {
   var moved = Set<PieceId>(), next = some(id)
   while next is some(member) {
-    edit piece = @find(member) else panic("{member} isn't in the model")
-    match direction {
-      :up => piece.pose.y -= 1
-      :down => piece.pose.y += 1
-      :left => piece.pose.x -= 1
-      :right => piece.pose.x += 1
-    }
-
+    @nudge(member, direction)
     moved.add(member)
     next = @pieces.first_where(other => {
       not moved.has(other.id)

@@ -18,6 +18,17 @@ test "a refused move names the obstacle" {
   expect rows_of(grid) == ["aa#.b"]
 }
 
+test "of several obstacles, a move names the first that its shape meets" {
+  var grid = grid_of(["aa.", "#b#"])
+  (a, b) = (id_of(grid, 'a'), id_of(grid, 'b'))
+  expect grid.move(a, Pose(0, 1)) fails Stuck { piece: a, obstacle: :blocked(Cell(0, 1)) }
+  expect grid.move(a, Pose(1, 1)) fails Stuck { piece: a, obstacle: :piece(b) }
+  expect grid.move(a, Pose(0, 1, rotation: :half_turn)) fails Stuck {
+    piece: a,
+    obstacle: :piece(b),
+  }
+}
+
 test "a piece rotates in its corner, if there's room" {
   var grid = grid_of(["a..", "a..", "aab"])
   (a, b) = (id_of(grid, 'a'), id_of(grid, 'b'))

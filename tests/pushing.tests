@@ -71,6 +71,17 @@ test "a push that's stopped names the piece and its obstacle, and moves nothing"
   expect rows_of(grid) == ["abc.", ".b.#"]
 }
 
+test "of several obstacles, a push names the first that it reaches" {
+  var grid = grid_of([
+    "ba#",
+    "b#.",
+    "b#.",
+  ])
+
+  b = id_of(grid, 'b')
+  expect grid.push(b, :right) fails Stuck { piece: b, obstacle: :blocked(Cell(1, 1)) }
+}
+
 test "push_group says what would move, and moves nothing" {
   grid = grid_of(["ab."])
   (a, b) = (id_of(grid, 'a'), id_of(grid, 'b'))
