@@ -28,7 +28,7 @@ demo/main.stet is a longer program that draws each step.
 ## Using it
 x grows to the right and y grows downward, from 0. A `Cell(x, y, layer)` is one square of one layer. A `Pose(x, y, layer, rotation)` puts the top left corner of a shape's bounding box at x and y, after rotating the shape. The layer is 0 unless you give it, and the rotation is `:unturned`, `:clockwise`, `:half_turn` or `:counterclockwise`.
 
-Make a shape with `Shape.parse(picture)`, `Shape.rectangle(width, height)` or `Shape.of(points)`. It can have holes and separate parts. `shape.rotated(rotation).points` gives the squares to draw for a preview.
+Make a shape with `Shape.parse(picture)`, `Shape.rectangle(width, height)` or `Shape.of(points)`. In a picture, `#` is a square and a dot or a space is a gap. A shape can have holes and separate parts. `shape.rotated(rotation).points` gives the squares to draw for a preview.
 
 | Call | What it does |
 |-|-|
@@ -50,15 +50,17 @@ Make a shape with `Shape.parse(picture)`, `Shape.rectangle(width, height)` or `S
 
 A move or a push that's prevented fails with `Stuck { piece, obstacle }`, and one with a removed id fails with `NoSuchPiece`. A call that fails leaves the grid as it was. A refused `place` drops its value, so ask `obstacles` first if that can't be copied.
 
+Use an id only with the grid that issued it, or a copy made since. Every grid numbers its pieces from 0, so on another grid the same id finds an unrelated piece, with no error.
+
 A grid can be copied if its values can, and a copy serves for undo or for a search. To undo, keep `saved = copy grid`, and later call `grid.restore(saved)`. Don't write `grid = saved`, since the ids of the pieces that were undone would then be issued again.
 
-`at` takes constant time. Placing, moving and pushing take time in proportion to the cells of the pieces involved. `settle` moves each piece once, however far it goes. Memory grows with width × height × layers. bench/main.stet times a grid of a million cells, where settling 96,000 pieces took about 0.4 s.
+`at` takes constant time. Placing, moving and pushing take time in proportion to the cells of the pieces involved. `settle` moves each piece once, however far it goes. Memory grows with width × height × layers, and a grid or a rectangle that doesn't fit in memory ends the program, so limit any size that comes from outside. bench/main.stet times a grid of a million cells, where settling 96,000 pieces took about 0.4 s.
 
 ## What's proved
 **The grid**
 - No two pieces share a cell on the same layer, and none lies on a blocked cell or over the edge.
 - `at` names a piece for exactly the cells that the piece's `cells()` lists.
-- A piece keeps its shape until it's removed, and its value until you change or remove it. No id is issued twice, and `ids()` lists the pieces in the order they were placed.
+- A piece keeps its shape until it's removed, and its value until you change or remove it. A grid never issues an id twice, and `ids()` lists the pieces in the order they were placed.
 - `place` succeeds exactly when all the shape's cells are empty, and `obstacles` lists exactly what's in the way, once each. Placing or removing a piece leaves the other pieces, their values and the blocked cells alone.
 - `block` succeeds exactly when its cell is empty or blocked already, and otherwise names the edge or the piece that's there. It and `unblock` change no other cell, and no piece or value.
 - `restore` gives a grid the saved one's cells, pieces and values. The id of a piece that it takes away finds nothing, unless a later `restore` brings it back.
@@ -87,7 +89,7 @@ A grid can be copied if its values can, and a copy serves for undo or for a sear
 ## What's only tested or checked at run time
 These are tested by examples, and by drawn inputs:
 - That each rotation turns the way that its name says, against a slow, plain model that plays random games beside a real grid (tests/agreement.tests).
-- That `obstacles` is in reading order, and that `place` names the first of them, against the same model.
+- That `obstacles` follows the reading order of the unrotated shape, and that `place` names the first of them, against the same model.
 - That each piece in a push's list comes after one that pushes it, against the same model.
 - That `Shape.parse` reads a picture correctly, and refuses other marks.
 

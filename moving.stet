@@ -2,7 +2,8 @@
 
 part of polygrid
 
-// The piece was removed, or never was on this grid.
+// No piece on the grid has this id, as when it was removed. An id from another grid may well match
+// a piece here, so this isn't a check for that.
 pub data NoSuchPiece { id: PieceId }
 
 NoSuchPiece is Shown {
