@@ -3,10 +3,6 @@
 ## Open questions about the spec
 - Should a grid refuse another grid's ids? Here it can't tell, since each grid numbers its pieces from 0. So `chest.remove(id)`, given an id from a bag, removes an unrelated piece from the chest. To refuse it, each grid would need a tag, which its caller gives or which is drawn from `Random`.
 - Should a refused `place` hand its value back? Here it drops the value, so an item that's removed from one grid and refused by another is lost, unless the caller asked `obstacles` first. The failure could carry the value, but it would no longer be a plain `Obstacle`, so every caller that catches it would change.
-- Should there be a limit on size? Here a grid or a rectangle that's too large for memory, such as a million by a million, ends the program and doesn't fail with `BadSize` or `:too_large`. A limit would have to be the caller's to set.
-- Can one piece span several layers? Here it can't: a piece lies on one layer, and layers don't affect each other.
-- What does a piece rotate around? Here the top left corner of its bounding box stays put, as in an inventory. A game with its own pivots works out the new pose, and moves the piece there.
-- Do simultaneous moves need a clear path? Here only the destinations count, so two pieces can trade places. Pushing and settling slide, and never pass through anything.
 
 ## Rules that must always hold
 1. No two pieces ever share a cell on the same layer, and no piece lies on a blocked cell or over the edge.
@@ -17,6 +13,9 @@
 6. A piece keeps its shape and its value until it's removed, and its id never comes to mean another piece, even after an undo by `restore`.
 
 ## Other rules that a user would notice
+- For now, a piece lies on one layer, and layers don't affect each other.
+- A rotation keeps the top left corner of the bounding box where it is. A game with its own pivots works out the new pose, and moves the piece there.
+- For simultaneous moves, only the destinations count, so a piece needs no clear path.
 - When several things are in the way of a placement, a move or a push, the failure names the first one found. `obstacles` lists a placement's in the reading order of the unrotated shape.
 - A push never names a piece as its obstacle, since any piece can be pushed. There's no friction, so pieces beside or on top of a pushed one stay.
 - A cell under a piece can't be blocked. Blocking a blocked cell, or unblocking any other, does nothing.
