@@ -1,6 +1,7 @@
 // An id belongs to the placement that returned it. On any grid, it finds that piece or nothing.
 
 import polygrid { Cell, Grid, NoSuchPiece, PieceId, Pose, Shape }
+import random
 
 fn put(edit grid: Grid<Text>, x: Int, name: Str) -> PieceId {
   grid.place(Shape.parse("#"), Pose(x, 0), name)
@@ -56,4 +57,77 @@ test "after an undo by assigning a copy, an old id doesn't find the next piece" 
   shield = put(edit grid, 0, "shield")
   expect grid.remove(sword) is none
   expect grid.at(Cell(0, 0)) == :piece(shield) and grid.value(shield) == "shield"
+}
+
+// Grids that are made, copied and restored at random. A placement is known by its position in
+// `issued`, and that's also the value of its piece.
+type World { holders: List<Holder>, issued: List<PieceId> = [], rng: random.Rng }
+
+// A grid, with the placements that it should hold, in order, and the number that it should use
+// next.
+type Holder { grid: Grid<Int>, held: List<Int> = [], next_number: Int = 0 }
+
+const width = 4
+
+fn Holder.new() -> Holder { Holder { grid: Grid(width, 1) } }
+
+test "on every grid, each id finds the piece that it was given for, or nothing" (seed: u64) {
+  var world = World { holders: [Holder(), Holder(), Holder()], rng: random.new(seed) }
+  for _ in 0..30 {
+    world.step()
+    for edit holder in world.holders { holder.compare(world.issued) }
+  }
+}
+
+fn World.step(edit self) {
+  other = copy @holders[@rng.below(@holders.size)]
+  edit holder = @holders[@rng.below(@holders.size)]
+  match @rng.below(10) {
+    0 => holder = Holder()
+    1 => holder = other
+    2 | 3 => {
+      holder.grid.restore(other.grid)
+      holder.held = other.held
+      holder.next_number = max(holder.next_number, other.next_number)
+    }
+    4 => {
+      placement = @rng.choice(holder.held) else return
+      expect holder.grid.remove(@issued[placement]) == placement
+      holder.held.retain(each => each != placement)
+    }
+    else => {
+      pose = Pose(@rng.below(width), 0)
+      id = holder.grid.place(Shape.parse("#"), pose, @issued.size) catch _ { return }
+      expect "{id}" == "piece {holder.next_number}" and not @issued.has(id)
+      holder.next_number += 1
+      holder.held.push(@issued.size)
+      @issued.push(id)
+    }
+  }
+}
+
+fn Holder.compare(edit self, issued: [PieceId]) {
+  for placement, id in issued {
+    if @held.has(placement) {
+      expect @grid.value(id) == placement
+      expect @grid.piece(id) is some(piece) and @grid.at(piece.cells()[0]) == :piece(id)
+    } else {
+      expect_no_piece(edit @grid, id)
+    }
+  }
+
+  expect @grid.ids() == @held.map(placement => issued[placement])
+}
+
+// Tries every call that takes an id.
+fn expect_no_piece(edit grid: Grid<Int>, id: PieceId) {
+  moves = Map.of_pairs([(id, Pose(0, 0))])
+  expect grid.piece(id) is none and grid.value(id) is none
+  expect grid.remove(id) is none
+  expect grid.move(id, Pose(0, 0)) fails NoSuchPiece { id }
+  expect grid.rotate(id) fails NoSuchPiece { id }
+  expect grid.check_moves(moves) fails NoSuchPiece { id }
+  expect grid.move_all(moves) fails NoSuchPiece { id }
+  expect grid.push_group(id, :right) fails NoSuchPiece { id }
+  expect grid.push(id, :right) fails NoSuchPiece { id }
 }
