@@ -1,7 +1,7 @@
 # Notes
 
 ## Open questions about the spec
-- Should a grid refuse another grid's ids? Here it can't tell, since each grid numbers its pieces from 0. So `chest.remove(id)`, given an id from a bag, removes an unrelated piece from the chest. To refuse it, each grid would need a tag, which its caller gives or which is drawn from `Random`.
+- Should ids keep `<`? They're ordered by number, as they always were. But two ids with the same number, from different grids or copies, are now unequal, so one has to come first, and chance decides which. No call of the package compares such a pair, but a caller who sorts ids from several grids would. Taking `<` away would close that gap in rule 8, and would break each caller who sorts one grid's ids, so it stays.
 - Should a refused `place` hand its value back? Here it drops the value, so an item that's removed from one grid and refused by another is lost, unless the caller asked `obstacles` first. The failure could carry the value, but it would no longer be a plain `Obstacle`, so every caller that catches it would change.
 
 ## Rules that must always hold
@@ -10,7 +10,9 @@
 3. A push moves exactly the pieces that it forces, by one cell each, or moves nothing and names the obstacle.
 4. A placement or a move is refused only if something is really in the way, and a refused call changes nothing. Simultaneous moves all happen, or none does.
 5. Settling ends where repeated pushes would, with nothing left that can be pushed that way.
-6. A piece keeps its shape and its value until it's removed, and its id never comes to mean another piece, even after an undo by `restore`.
+6. A piece keeps its shape and its value until it's removed.
+7. An id belongs to the placement that returned it. On any grid it finds that piece or nothing, and ids from two placements are never equal. The piece is still found in a copy made since, and after a `restore` that brings it back. Every call treats an id that finds nothing as it treats a removed piece's.
+8. Only telling apart the ids of different grids or copies may rest on chance. One grid never issues an id twice, even after a `restore`, and the same calls give the same numbers, orders and messages on every run.
 
 ## Other rules that a user would notice
 - For now, a piece lies on one layer, and layers don't affect each other.

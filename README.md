@@ -2,7 +2,7 @@
 
 A Stet package for a grid whose pieces cover several cells in any shape, as in an inventory, a warehouse plan or a block puzzle. Pieces carry values, rotate, move all at once, push each other and settle. The grid can have blocked cells and several layers.
 
-Add it to a project with `stet add PATH/TO/polygrid local/polygrid`.
+Add it to a project with `stet add PATH/TO/polygrid local/polygrid`, and write `may use Random` below its entry in package.stet. `place` needs that to make ids.
 
 ```stet
 import local/polygrid { Cell, Grid, Pose, Shape, Stuck }
@@ -48,11 +48,13 @@ Make a shape with `Shape.parse(picture)`, `Shape.rectangle(width, height)` or `S
 | `settle(direction, layer = none)` | Slides everything as far as repeated pushes would, on one layer or all. Returns how far each piece that moved went. |
 | `restore(saved)` | Goes back to a copy of the grid, for an undo or a redo. |
 
-A move or a push that's prevented fails with `Stuck { piece, obstacle }`, and one with a removed id fails with `NoSuchPiece`. A call that fails leaves the grid as it was. A refused `place` drops its value, so ask `obstacles` first if that can't be copied.
+A move or a push that's prevented fails with `Stuck { piece, obstacle }`, and one with an id that finds no piece fails with `NoSuchPiece`. A call that fails leaves the grid as it was. A refused `place` drops its value, so ask `obstacles` first if that can't be copied.
 
-Use an id only with the grid that issued it, or a copy made since. Every grid numbers its pieces from 0, so on another grid the same id finds an unrelated piece, with no error.
+An id belongs to the placement that returned it. It finds its piece on that grid, in a copy made since, and after a `restore` that brings the piece back. Anywhere else it finds nothing, like a removed piece's id.
 
-A grid can be copied if its values can, and a copy serves for undo or for a search. To undo, keep `saved = copy grid`, and later call `grid.restore(saved)`. Don't write `grid = saved`, since the ids of the pieces that were undone would then be issued again.
+Every grid numbers its pieces from 0, so two ids can both be shown as "piece 0". A hidden stamp, drawn from `Random` at each placement, tells them apart. The odds that two ids with the same number get the same stamp are 1 in 2^63 - 1, or about 1 in 9 × 10^18. So among a billion lookups by ids from elsewhere, the odds of even one mix-up are under 1 in 9 billion. One grid never uses a number twice, so chance plays no part among its own ids. `<` orders ids by number, and then by stamp, so sort ids from several grids with `sort_by(id => id.number)` to get the same order on every run.
+
+A grid can be copied if its values can, and a copy serves for undo or for a search. To undo, keep `saved = copy grid`, and later call `grid.restore(saved)`. `grid = saved` is safe too, but it winds back the numbering, so a new piece may be shown with the number of one that was undone.
 
 `at` takes constant time. Placing, moving and pushing take time in proportion to the cells of the pieces involved. `settle` moves each piece once, however far it goes. Memory grows with width × height × layers, and a grid or a rectangle that doesn't fit in memory ends the program, so limit any size that comes from outside. bench/main.stet times a grid of a million cells, where settling 96,000 pieces took about 0.4 s.
 
@@ -60,7 +62,7 @@ A grid can be copied if its values can, and a copy serves for undo or for a sear
 **The grid**
 - No two pieces share a cell on the same layer, and none lies on a blocked cell or over the edge.
 - `at` names a piece for exactly the cells that the piece's `cells()` lists.
-- A piece keeps its shape until it's removed, and its value until you change or remove it. A grid never issues an id twice, and `ids()` lists the pieces in the order they were placed.
+- A piece keeps its shape until it's removed, and its value until you change or remove it. A grid never issues an id twice, whatever stamps are drawn, and `ids()` lists the pieces in the order they were placed.
 - `place` succeeds exactly when all the shape's cells are empty, and `obstacles` lists exactly what's in the way, once each. Placing or removing a piece leaves the other pieces, their values and the blocked cells alone.
 - `block` succeeds exactly when its cell is empty or blocked already, and otherwise names the edge or the piece that's there. It and `unblock` change no other cell, and no piece or value.
 - `restore` gives a grid the saved one's cells, pieces and values. The id of a piece that it takes away finds nothing, unless a later `restore` brings it back.
@@ -91,6 +93,8 @@ These are tested by examples, and by drawn inputs:
 - That each rotation turns the way that its name says, against a slow, plain model that plays random games beside a real grid (tests/agreement.tests).
 - That `obstacles` follows the reading order of the unrotated shape, and that `place` names the first of them, against the same model.
 - That each piece in a push's list comes after one that pushes it, against the same model.
+- That an id finds its own piece or nothing, among grids that are made, copied, assigned and restored at random, and that ids from two placements differ (tests/ids.tests).
+- That the stamps change no number, order or message when pieces are placed, listed, pushed and settled.
 - That `Shape.parse` reads a picture correctly, and refuses other marks.
 
 These are tested only by examples:

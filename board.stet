@@ -2,13 +2,14 @@
 
 must only panic explicitly
 
+import clock { random_id }
 import ./geometry { Cell, Pose }
 import ./shape { Shape }
 
-// Refers to a piece. A grid numbers its pieces from 0 as they're placed, and never reuses a number.
-// Nothing ties an id to one grid, so use it only with the grid that it came from, or a copy of
-// that.
-pub type PieceId { pub readonly number: Int }
+// Refers to the piece that one placement added. A grid numbers its pieces from 0 as they're placed,
+// and never reuses a number. Other grids and copies use the same numbers, so a random stamp tells
+// their ids apart. The number comes first, since ids are ordered by their fields.
+pub type PieceId { pub readonly number: Int, stamp: Int }
 
 PieceId is Equal
 PieceId is Ordered
@@ -17,7 +18,11 @@ PieceId is Shown {
   fn text(self) -> Text { "piece {@number}" }
 }
 
-internal fn PieceId.new(number: Int) -> PieceId { PieceId { number } }
+// Each id draws its own stamp, since a copy of a grid would share one that was drawn for the grid.
+// Random.below is faster, but it often repeats itself in a caller's tests with generated inputs.
+internal fn PieceId.new(number: Int) -> PieceId {
+  PieceId { number, stamp: random_id(Int.max_value()) }
+}
 
 // What's in a cell.
 pub type Occupant = empty | outside | blocked | piece(PieceId)

@@ -2,8 +2,7 @@
 
 part of polygrid
 
-// No piece on the grid has this id, as when it was removed. An id from another grid may well match
-// a piece here, so this isn't a check for that.
+// No piece on the grid has this id, as when it was removed, or placed on another grid.
 pub data NoSuchPiece { id: PieceId }
 
 NoSuchPiece is Shown {

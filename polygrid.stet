@@ -59,6 +59,9 @@ pub type Grid<T: Owned> {
   claim every _, piece in @pieces { @board.holds(piece.shape, piece.pose) }
   claim every id: PieceId { @values.has(id) == @pieces.has(id) }
   claim every id, _ in @pieces { id.number < @next_number }
+  claim every id, _ in @pieces {
+    every other, _ in @pieces { id == other or id.number != other.number }
+  }
   claim every pub method except [value] { @next_number >= old @next_number }
 
 // Something that's in the way.
@@ -154,8 +157,8 @@ fn Grid.obstacle_at(self, cell: Cell) -> Obstacle? {
 }
 
 // Adds a piece, or fails with the first of its obstacles.
-pub fn Grid.place(edit self, take shape: Shape, pose: Pose, take value: T) -> PieceId
-    fails Obstacle {
+pub fn Grid.place(edit self, take shape: Shape, pose: Pose, take value: T) -> PieceId fails Obstacle
+    uses Random {
   claim succeeds == (old self).has_room(old shape, pose)
   claim if fails obstacle {
     identical(self, old self) and @is_in_the_way(obstacle, old shape, pose)
@@ -222,7 +225,7 @@ pub fn Grid.unblock(edit self, cell: Cell) {
 }
 
 // Goes back to a saved copy, for an undo or a redo. Assigning the copy would also wind back the
-// count of ids, so that the id of a piece that was undone would come to mean the next one placed.
+// count of ids, so that the next piece placed would have the number of one that was undone.
 pub fn Grid.restore(edit self, take saved: Grid<T>) {
   claim @has_pieces_of(old saved) and @board.has_walls_of((old saved).board)
   claim every cell: Cell { @at(cell) == (old saved).at(cell) }
@@ -237,7 +240,7 @@ pub fn Grid.restore(edit self, take saved: Grid<T>) {
 
 // The claims are written in terms of these definitions, which are never compiled.
 
-// Whether an id has been given to a piece, which may since have been removed.
+// Whether the grid has used up an id's number, and so can never issue that id from now on.
 pub spec fn Grid.has_issued(self, id: PieceId) -> Bool { id.number < @next_number }
 
 pub spec fn Grid.has_room(self, shape: Shape, pose: Pose) -> Bool {

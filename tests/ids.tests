@@ -59,6 +59,25 @@ test "after an undo by assigning a copy, an old id doesn't find the next piece" 
   expect grid.at(Cell(0, 0)) == :piece(shield) and grid.value(shield) == "shield"
 }
 
+// The worst luck, in which every draw is the same.
+type StuckRandom {}
+
+StuckRandom is Random {
+  fn below(self, _n: Int) -> Int { 0 }
+  fn bytes(self, n: Int) -> List<u8> { List.filled(n, u8(0)) }
+}
+
+test "one grid never issues an id twice, whatever is drawn" with Random = StuckRandom {} {
+  var grid = Grid<Text>(3, 1)
+  saved = copy grid
+  removed = put(edit grid, 0, "apple")
+  _ = grid.remove(removed)
+  undone = put(edit grid, 0, "sword")
+  grid.restore(saved)
+  shield = put(edit grid, 0, "shield")
+  expect grid.value(removed) is none and grid.value(undone) is none and grid.ids() == [shield]
+}
+
 // Grids that are made, copied and restored at random. A placement is known by its position in
 // `issued`, and that's also the value of its piece.
 type World { holders: List<Holder>, issued: List<PieceId> = [], rng: random.Rng }

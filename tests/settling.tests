@@ -103,6 +103,20 @@ test "settling agrees with pushes on wide, tall and crowded grids" (seed: u64) {
   for id in grid.ids() { expect grid.piece(id) == pushed.piece(id) }
 }
 
+// Each run draws new stamps for its ids.
+test "the same calls give the same numbers, orders and messages" (seed: u64) {
+  expect transcript(seed) == transcript(seed)
+}
+
+fn transcript(seed: u64) -> List<Text> {
+  var rng = random.new(seed), grid = scattered(12, 12, edit rng), lines = List<Text>()
+  for id in grid.ids() {
+    lines.push(("{grid.push(id, Direction.all[rng.below(4)])}") catch failure { "{failure}" })
+  }
+
+  lines + ["{grid.ids()}", "{grid.settle(:down)}"]
+}
+
 // Returns two layers with a few blocked cells, and pieces whose squares are spread out so that they
 // often interlock.
 fn scattered(width: Int, height: Int, edit rng: random.Rng) -> Grid<Int> {
