@@ -75,3 +75,17 @@ test "restoring drops the values that it replaces, and no others" {
   grid.restore(saved)
   expect Bin.names == ["a"] and grid.value(b)?.name == "b"
 }
+
+test "a parcel that's refused by a chest isn't destroyed" {
+  var bag = Grid<Parcel>(3, 1), chest = Grid<Parcel>(3, 1)
+  id = put(edit bag, 0, "parcel")
+  _ = chest.place(Shape.parse("#"), Pose(1, 0), Parcel { name: "vase" })
+  parcel = bag.remove(id) else panic("it was just placed")
+  _ = chest.place(Shape.parse("##"), Pose(0, 0), parcel) catch refused {
+    expect Bin.names.is_empty()
+    expect "{refused}" == "piece 0 is in the way"
+    return
+  }
+
+  panic("the vase is in the way")
+}
