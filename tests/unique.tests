@@ -1,6 +1,7 @@
 // A grid of values that can't be copied, and that say when they're dropped.
 
-import polygrid { Cell, Grid, PieceId, Pose, Shape, Stuck }
+import polygrid { Cell, Direction, Grid, PieceId, Pose, Shape, Stuck }
+import random
 
 port Bin {
   discard(name: Str)
@@ -88,4 +89,41 @@ test "a parcel that's refused by a chest isn't destroyed" {
   }
 
   panic("the vase is in the way")
+}
+
+// Every call that changes a grid is tried, apart from `restore`, which replaces the values.
+test "no call loses a parcel, whether it succeeds or is refused" (seed: u64) {
+  var rng = random.new(seed), grids = List.filled_by(2, _ => Grid<Parcel>(4, 3))
+  names = List.filled_by(8, n => "parcel {n}")
+  var in_hand = names.map(name => Parcel { name })
+  for _ in 0..40 {
+    change_at_random(edit grids[rng.below(2)], edit in_hand, edit rng) catch _ {}
+    expect Bin.names.is_empty()
+    expect (in_hand.map(parcel => parcel.name) + grids.flat_map(names_on)).sorted() == names
+  }
+}
+
+fn names_on(grid: Grid<Parcel>) -> List<Text> {
+  grid.ids().map(id => grid.value(id)?.name else panic("{id} has no value"))
+}
+
+fn change_at_random(edit grid: Grid<Parcel>, edit in_hand: List<Parcel>, edit rng: random.Rng) {
+  (x, y) = (rng.below(5), rng.below(3))
+  if rng.below(2) == 0 {
+    parcel = in_hand.pop() else return
+    _ = grid.place(Shape.parse("##"), Pose(x, y), parcel)
+    return
+  }
+
+  id = rng.choice(grid.ids()) else return
+  match rng.below(8) {
+    0 => in_hand.push(grid.remove(id) else panic("ids() lists it"))
+    1 => grid.block(Cell(x, y))
+    2 => grid.unblock(Cell(x, y))
+    3 => grid.move(id, Pose(x, y))
+    4 => grid.rotate(id)
+    5 => grid.move_all(Map.of_pairs([(id, Pose(x, y))]))
+    6 => _ = grid.push(id, Direction.all[rng.below(4)])
+    else => _ = grid.settle(Direction.all[rng.below(4)])
+  }
 }
