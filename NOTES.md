@@ -2,13 +2,13 @@
 
 ## Open questions about the spec
 - Should ids keep `<`? They're ordered by number, as they always were. But two ids with the same number, from different grids or copies, are now unequal, so one has to come first, and chance decides which. No call of the package compares such a pair, but a caller who sorts ids from several grids would. Taking `<` away would close that gap in rule 8, and would break each caller who sorts one grid's ids, so it stays.
-- Should a refused `place` hand its value back? Here it drops the value, so an item that's removed from one grid and refused by another is lost, unless the caller asked `obstacles` first. The failure could carry the value, but it would no longer be a plain `Obstacle`, so every caller that catches it would change.
+- Does anyone keep `sealed` values on a grid? Stet lets no failure hold one, so `place` doesn't compile for them, now that its failure hands the value back. Returning the refusal as a result would allow them, but would change every call of `place`, and not just those that catch.
 
 ## Rules that must always hold
 1. No two pieces ever share a cell on the same layer, and no piece lies on a blocked cell or over the edge.
 2. Looking up by cell and looking up by piece always agree.
 3. A push moves exactly the pieces that it forces, by one cell each, or moves nothing and names the obstacle.
-4. A placement or a move is refused only if something is really in the way, and a refused call changes nothing. Simultaneous moves all happen, or none does.
+4. A placement or a move is refused only if something is really in the way, and a refused call changes nothing. A refused placement hands the caller's value back, unchanged. Simultaneous moves all happen, or none does.
 5. Settling ends where repeated pushes would, with nothing left that can be pushed that way.
 6. A piece keeps its shape and its value until it's removed.
 7. An id belongs to the placement that returned it. On any grid it finds that piece or nothing, and ids from two placements are never equal. The piece is still found in a copy made since, and after a `restore` that brings it back. Every call treats an id that finds nothing as it treats a removed piece's.

@@ -34,7 +34,7 @@ Make a shape with `Shape.parse(picture)`, `Shape.rectangle(width, height)` or `S
 |-|-|
 | `Grid<T>(width, height, layers = 1)` | Makes an empty grid, whose pieces each carry a T. |
 | `block(cell)`, `unblock(cell)` | Keeps pieces out of a cell, or lets them back. |
-| `place(shape, pose, value)` | Adds a piece and returns its id, or fails with an `Obstacle`. |
+| `place(shape, pose, value)` | Adds a piece and returns its id, or fails with `Refused { obstacle, value }`, which hands the value back. |
 | `obstacles(shape, pose)` | Lists all that prevents a placement: `:edge`, `:blocked(cell)` or `:piece(id)`. |
 | `remove(id)` | Takes a piece off, and returns its value. |
 | `at(cell)` | Says what's there: `:empty`, `:blocked`, `:outside` or `:piece(id)`. |
@@ -48,7 +48,30 @@ Make a shape with `Shape.parse(picture)`, `Shape.rectangle(width, height)` or `S
 | `settle(direction, layer = none)` | Slides everything as far as repeated pushes would, on one layer or all. Returns how far each piece that moved went. |
 | `restore(saved)` | Goes back to a copy of the grid, for an undo or a redo. |
 
-A move or a push that's prevented fails with `Stuck { piece, obstacle }`, and one with an id that finds no piece fails with `NoSuchPiece`. A call that fails leaves the grid as it was. A refused `place` drops its value, so ask `obstacles` first if that can't be copied.
+A move or a push that's prevented fails with `Stuck { piece, obstacle }`, and one with an id that finds no piece fails with `NoSuchPiece`. A call that fails leaves the grid as it was.
+
+This takes an item from one grid to another, and puts it back if it's refused. It works for a value that can't be copied. The item has a new id either way, since it's placed anew.
+
+```stet
+import local/polygrid { Grid, PieceId, Pose, Refused }
+
+unique type Item { name: Text }
+
+type Transfer = stored(PieceId) | put_back(PieceId)
+
+fn store(edit bag: Grid<Item>, id: PieceId, edit chest: Grid<Item>, to: Pose) -> Transfer? {
+  piece = copy (try bag.piece(id))
+  item = try bag.remove(id)
+  stored = chest.place(piece.shape, to, item) catch Refused(refused) {
+    Console.print("{refused}")  // piece 0 is in the way
+    return :put_back(bag.place(piece.shape, piece.pose, refused.value))
+  }
+
+  :stored(stored)
+}
+```
+
+Since `Refused` holds the value, Stet's rules for failures apply. A function that places values of two types has to catch the refusals of one, and a `sealed` value can't be placed.
 
 An id belongs to the placement that returned it. It finds its piece on that grid, in a copy made since, and after a `restore` that brings the piece back. Anywhere else it finds nothing, like a removed piece's id.
 
@@ -63,7 +86,7 @@ A grid can be copied if its values can, and a copy serves for undo or for a sear
 - No two pieces share a cell on the same layer, and none lies on a blocked cell or over the edge.
 - `at` names a piece for exactly the cells that the piece's `cells()` lists.
 - A piece keeps its shape until it's removed, and its value until you change or remove it. A grid never issues an id twice, whatever stamps are drawn, and `ids()` lists the pieces in the order they were placed.
-- `place` succeeds exactly when all the shape's cells are empty, and `obstacles` lists exactly what's in the way, once each. Placing or removing a piece leaves the other pieces, their values and the blocked cells alone.
+- `place` succeeds exactly when all the shape's cells are empty, and `obstacles` lists exactly what's in the way, once each. A refused `place` changes nothing, and hands back the value unchanged, with an obstacle that's in the way. Placing or removing a piece leaves the other pieces, their values and the blocked cells alone.
 - `block` succeeds exactly when its cell is empty or blocked already, and otherwise names the edge or the piece that's there. It and `unblock` change no other cell, and no piece or value.
 - `restore` gives a grid the saved one's cells, pieces and values. The id of a piece that it takes away finds nothing, unless a later `restore` brings it back.
 
@@ -95,10 +118,11 @@ These are tested by examples, and by drawn inputs:
 - That each piece in a push's list comes after one that pushes it, against the same model.
 - That an id finds its own piece or nothing, among grids that are made, copied, assigned and restored at random, and that ids from two placements differ (tests/ids.tests).
 - That the stamps change no number, order or message when pieces are placed, listed, pushed and settled.
+- That no call but `restore` drops a value, whether it succeeds or is refused (tests/unique.tests).
 - That `Shape.parse` reads a picture correctly, and refuses other marks.
 
 These are tested only by examples:
 - Which obstacle a move or a push names if there are several.
-- That a value is dropped once, and only by a refused `place`, by a `restore` that replaces it or along with its grid (tests/unique.tests).
+- That a value is dropped once, when a `restore` replaces it, or along with the grid or the `Refused` that holds it (tests/unique.tests).
 
 None of the rules above depends on a check at run time. The times and the memory use are measured by hand with bench/main.stet.

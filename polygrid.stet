@@ -77,6 +77,13 @@ Obstacle is Shown {
   }
 }
 
+// A placement was prevented, so here's the caller's value back.
+pub data Refused<T: Owned> { obstacle: Obstacle, value: T }
+
+Refused<T> is Shown {
+  fn text(self) -> Text { "{@obstacle}" }
+}
+
 // Makes an empty grid. Memory for all of its cells is allocated at once.
 pub fn Grid.new(width: Int, height: Int, layers: Int = 1) -> Grid<T> fails BadSize {
   claim succeeds
@@ -156,12 +163,14 @@ fn Grid.obstacle_at(self, cell: Cell) -> Obstacle? {
   }
 }
 
-// Adds a piece, or fails with the first of its obstacles.
-pub fn Grid.place(edit self, take shape: Shape, pose: Pose, take value: T) -> PieceId fails Obstacle
-    uses Random {
+// Adds a piece, or fails with the first of its obstacles and hands the value back.
+pub fn Grid.place(edit self, take shape: Shape, pose: Pose, take value: T) -> PieceId
+    fails Refused<T> uses Random {
   claim succeeds == (old self).has_room(old shape, pose)
-  claim if fails obstacle {
-    identical(self, old self) and @is_in_the_way(obstacle, old shape, pose)
+  claim if fails refused {
+    identical(self, old self)
+      and identical(refused.value, old value)
+      and @is_in_the_way(refused.obstacle, old shape, pose)
   }
 
   claim if succeeds {
@@ -174,7 +183,7 @@ pub fn Grid.place(edit self, take shape: Shape, pose: Pose, take value: T) -> Pi
       and @is_same_except(old self, result)
   }
 
-  if @obstacles(shape, pose).first() is some(obstacle) { fail obstacle }
+  if @obstacles(shape, pose).first() is some(obstacle) { fail Refused { obstacle, value } }
   id = PieceId(@next_number)
   piece = Piece { shape, pose }
   @next_number += 1

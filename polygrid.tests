@@ -58,15 +58,37 @@ test "every obstacle to a placement is named once" {
   grid.block(Cell(2, 0))
   pole = Shape.parse("#####")
   expect grid.obstacles(pole, Pose(0, 0)) == [:piece(rope), :blocked(Cell(2, 0)), :edge]
-  expect grid.place(pole, Pose(0, 0), "pole") fails :piece(rope)
+  expect grid.place(pole, Pose(0, 0), "pole") fails Refused {
+    obstacle: :piece(rope),
+    value: "pole",
+  }
+
   expect grid.ids() == [rope]
+}
+
+test "a refused placement hands its value back, and uses up no number" {
+  var grid = Grid<Text>(3, 1)
+  grid.block(Cell(0, 0))
+  first = refusal(edit grid, 0, "rope")
+  expect first.obstacle == :blocked(Cell(0, 0)) and first.value == "rope"
+  second = refusal(edit grid, 2, first.value)
+  expect "{second}" == "the edge of the grid is in the way" and second.value == "rope"
+  expect "{grid.place(Shape.parse("##"), Pose(1, 0), second.value)}" == "piece 0"
+}
+
+fn refusal(edit grid: Grid<Text>, x: Int, take value: Text) -> Refused<Text> {
+  _ = grid.place(Shape.parse("##"), Pose(x, 0), value) catch Refused(refused) { return refused }
+  panic("something is in the way")
 }
 
 test "a pose far outside is refused, and doesn't overflow" {
   var grid = Grid<Text>(3, 3)
   far = each(Int.min_value(), Int.max_value())
   pose = each(Pose(far, 0), Pose(0, far), Pose(0, 0, far))
-  expect grid.place(Shape.rectangle(2, 2), pose, "crate") fails :edge
+  expect grid.place(Shape.rectangle(2, 2), pose, "crate") fails Refused {
+    obstacle: :edge,
+    value: "crate",
+  }
 }
 
 test "ids stay in order, and a removed one isn't reused" {

@@ -82,8 +82,8 @@ fn Game.place(edit self) {
   in_reading_order = squares.sorted_by(point => (point.y, point.x))
   expected = @model.obstacles(cells_of(in_reading_order, pose)).keys()
   expect obstacles == expected
-  id = @grid.place(shape, pose, value) catch obstacle {
-    expect expected.first() == obstacle
+  id = @grid.place(shape, pose, value) catch refused {
+    expect expected.first() == refused.obstacle and refused.value == value
     return
   }
 

@@ -1,6 +1,6 @@
 // A grid of values that can't be copied, and that say when they're dropped.
 
-import polygrid { Cell, Direction, Grid, PieceId, Pose, Shape, Stuck }
+import polygrid { Cell, Direction, Grid, PieceId, Pose, Refused, Shape, Stuck }
 import random
 
 port Bin {
@@ -50,11 +50,11 @@ test "it can be changed in place, and removing its piece hands it back" {
   expect Bin.names.is_empty()
 }
 
-test "a refused placement drops its own value, and no other" {
+test "dropping a refusal drops its own value, and no other" {
   var grid = Grid<Parcel>(3, 1)
   a = put(edit grid, 0, "a")
   expect grid.obstacles(Shape.parse("##"), Pose(1, 0)) == [:piece(a)]
-  expect put(edit grid, 1, "b") fails :piece(a)
+  expect put(edit grid, 1, "b") fails Refused { obstacle: :piece(a), .. }
   expect Bin.names == ["b"] and grid.value(a)?.name == "a"
 }
 
@@ -80,11 +80,13 @@ test "restoring drops the values that it replaces, and no others" {
 test "a parcel that's refused by a chest isn't destroyed" {
   var bag = Grid<Parcel>(3, 1), chest = Grid<Parcel>(3, 1)
   id = put(edit bag, 0, "parcel")
-  _ = chest.place(Shape.parse("#"), Pose(1, 0), Parcel { name: "vase" })
+  vase = chest.place(Shape.parse("#"), Pose(1, 0), Parcel { name: "vase" })
   parcel = bag.remove(id) else panic("it was just placed")
-  _ = chest.place(Shape.parse("##"), Pose(0, 0), parcel) catch refused {
+  _ = chest.place(Shape.parse("##"), Pose(0, 0), parcel) catch Refused(refused) {
+    expect refused.obstacle == :piece(vase) and "{refused}" == "piece 0 is in the way"
+    back = bag.place(Shape.parse("##"), Pose(0, 0), refused.value)
+    expect bag.value(back)?.name == "parcel" and chest.ids() == [vase]
     expect Bin.names.is_empty()
-    expect "{refused}" == "piece 0 is in the way"
     return
   }
 
@@ -111,7 +113,10 @@ fn change_at_random(edit grid: Grid<Parcel>, edit in_hand: List<Parcel>, edit rn
   (x, y) = (rng.below(5), rng.below(3))
   if rng.below(2) == 0 {
     parcel = in_hand.pop() else return
-    _ = grid.place(Shape.parse("##"), Pose(x, y), parcel)
+    _ = grid.place(Shape.parse("##"), Pose(x, y), parcel) catch Refused(refused) {
+      return in_hand.push(refused.value)
+    }
+
     return
   }
 
