@@ -69,3 +69,14 @@ test "any other ASCII mark in a picture is refused, and named" {
   if mark is '#' | '.' | ' ' | '\n' { return }
   expect Shape.parse("#.\n#{mark}#") fails :unknown_mark(mark)
 }
+
+fn complaint(picture: Str) -> Text {
+  _ = Shape.parse(picture) catch error { return "{error}" }
+  panic("the picture has a stray mark")
+}
+
+test "a message shows the mark that it complains of" {
+  expect complaint("#\t#") == "a shape is drawn with '#', '.' and spaces, and not with U+0009"
+  expect complaint("#\u{a0}#").ends_with("not with U+00A0")
+  expect complaint("#x#").ends_with("not with 'x'")
+}
