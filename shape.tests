@@ -80,3 +80,27 @@ test "a message shows the mark that it complains of" {
   expect complaint("#\u{a0}#").ends_with("not with U+00A0")
   expect complaint("#x#").ends_with("not with 'x'")
 }
+
+test "any stray mark can be read from the message" (mark: Char) { expect_legible(mark) }
+
+test "so can each ASCII mark, and those where a code gets longer" {
+  for code in List.filled_by(0x101, n => n)
+      + [0xfff, 0x1000, 0xffff, 0x1_0000, 0xf_ffff, 0x10_ffff] {
+    expect_legible(try Char.of(u32(code)))
+  }
+}
+
+fn expect_legible(mark: Char) {
+  if mark is '#' | '.' | ' ' | '\n' { return }
+  picture = "#{mark}#"
+  expect Shape.parse(picture) fails :unknown_mark(mark)
+  (_, after) = complaint(picture).cut_text("not with ")
+  shown = after else panic("the message names the mark last")
+  if 33 <= Int(mark) <= 126 {
+    expect shown == "'{mark}'"
+  } else {
+    digits = shown.strip_prefix("U+") else panic("{shown} isn't a code")
+    expect digits.parse_digits(16) == Int(mark) and not digits.chars.any(c => c is 'a'..='f')
+    expect digits.size == 4 or (digits.size > 4 and not digits.starts_with("0"))
+  }
+}
