@@ -23,3 +23,4 @@
 - A cell under a piece can't be blocked. Blocking a blocked cell, or unblocking any other, does nothing.
 - A shape's empty margins and repeated squares are dropped, and it needs at least one square.
 - Settling a layer that the grid doesn't have moves nothing.
+- The message for a stray mark in a picture shows one from ! to ~ in quotes, and any other as U+ and its code in at least four capital hex digits. The failure carries the mark itself.

@@ -119,7 +119,7 @@ These are tested by examples, and by drawn inputs:
 - That an id finds its own piece or nothing, among grids that are made, copied, assigned and restored at random, and that ids from two placements differ (tests/ids.tests).
 - That the stamps change no number, order or message when pieces are placed, listed, pushed and settled.
 - That no call but `restore` drops a value, whether it succeeds or is refused (tests/unique.tests).
-- That `Shape.parse` reads a picture correctly, and refuses other marks.
+- That `Shape.parse` reads a picture correctly, and refuses other marks, with a message that shows the mark.
 
 These are tested only by examples:
 - Which obstacle a move or a push names if there are several.

@@ -32,9 +32,15 @@ ShapeError is Shown {
     match self {
       :empty => "a shape needs at least one square"
       :too_large => "a shape can't be more than 2^56 squares across"
-      :unknown_mark(mark) => "a shape is drawn with '#', '.' and spaces, and not with '{mark}'"
+      :unknown_mark(mark) =>
+        "a shape is drawn with '#', '.' and spaces, and not with {legible(mark)}"
     }
   }
+}
+
+// A mark outside ! to ~ may be invisible, or look like a space, so it's shown by its code.
+fn legible(mark: Char) -> Text {
+  if mark is '!'..='~' { "'{mark}'" } else { "U+{Int(mark).hex(4).upper_ascii()}" }
 }
 
 // Makes a shape from squares in any order. Only their positions relative to each other matter.
