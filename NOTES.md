@@ -2,6 +2,7 @@
 
 ## Open questions about the spec
 - Should ids keep `<`? They're ordered by number, as they always were. But two ids with the same number, from different grids or copies, are now unequal, so one has to come first, and chance decides which. No call of the package compares such a pair, but a caller who sorts ids from several grids would. Taking `<` away would close that gap in rule 8, and would break each caller who sorts one grid's ids, so it stays.
+- Is 0.15 µs more for each placement fast enough? That's the system call in `random_id`, and it makes placing a small piece about three times as slow as it would be with no stamp. `Random.below` costs next to nothing, but in a test with generated inputs its answers often repeat, so a caller's own tests would see ids mixed up. Rule 7 was put first.
 - Does anyone keep `sealed` values on a grid? Stet lets no failure hold one, so `place` doesn't compile for them, now that its failure hands the value back. Returning the refusal as a result would allow them, but would change every call of `place`, and not just those that catch.
 
 ## Rules that must always hold

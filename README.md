@@ -79,7 +79,7 @@ Every grid numbers its pieces from 0, so two ids can both be shown as "piece 0".
 
 A grid can be copied if its values can, and a copy serves for undo or for a search. To undo, keep `saved = copy grid`, and later call `grid.restore(saved)`. `grid = saved` is safe too, but it winds back the numbering, so a new piece may be shown with the number of one that was undone.
 
-`at` takes constant time. Placing, moving and pushing take time in proportion to the cells of the pieces involved. `settle` moves each piece once, however far it goes. Memory grows with width × height × layers, and a grid or a rectangle that doesn't fit in memory ends the program, so limit any size that comes from outside. bench/main.stet times a grid of a million cells, where settling 96,000 pieces took about 0.4 s.
+`at` takes constant time. Placing, moving and pushing take time in proportion to the cells of the pieces involved. A placement that succeeds also asks the system for its stamp, which took about 0.15 µs. `settle` moves each piece once, however far it goes. Memory grows with width × height × layers, and a grid or a rectangle that doesn't fit in memory ends the program, so limit any size that comes from outside. bench/main.stet times a grid of a million cells, where settling 96,000 pieces took about 0.4 s.
 
 ## What's proved
 **The grid**
