@@ -2,10 +2,19 @@
 
 must only panic explicitly
 
-// One square of a shape.
+// One square of a flat shape, or of one level of a tall one.
 pub data Point { x: Int, y: Int }
 
 pub fn Point.new(x: Int, y: Int) -> Point { Point { x, y } }
+
+// One square of a shape that may have several levels.
+pub data Square { x: Int, y: Int, level: Int }
+
+pub fn Square.new(x: Int, y: Int, level: Int) -> Square { Square { x, y, level } }
+
+internal fn Square.point(self) -> Point { Point(@x, @y) }
+
+internal fn Point.on(self, level: Int) -> Square { Square(@x, @y, level) }
 
 // One square of a grid, on one layer. Any numbers will do, since a grid says what's outside it.
 pub data Cell { x: Int, y: Int, layer: Int = 0 }
@@ -69,7 +78,9 @@ pub spec fn quarter_turns(rotation: Rotation) -> Int {
   }
 }
 
-// Where a shape lies. x and y are the top left corner of its bounding box, after the rotation.
+// Where a shape lies. x and y are the top left corner of the box around all its levels, after the
+// rotation. Its first level is on the layer, and each further one on the next higher numbered
+// layer.
 pub data Pose { x: Int, y: Int, layer: Int = 0, rotation: Rotation = :unturned }
 
 pub fn Pose.new(x: Int, y: Int, layer: Int = 0, rotation: Rotation = :unturned) -> Pose {

@@ -21,19 +21,25 @@ pub type Pose = geometry.Pose
 pub type Rotation = geometry.Rotation
 pub type Shape = shapes.Shape
 pub type ShapeError = shapes.ShapeError
+pub type Square = geometry.Square
 
 // A shape, and where it lies.
 pub type Piece { pub readonly shape: Shape, pub readonly pose: Pose }
-  claim @pose.x <= Size.largest() and @pose.y <= Size.largest()
+  claim @pose.x <= Size.largest() and @pose.y <= Size.largest() and @pose.layer <= Size.largest()
 
 Piece is Equal
 
+// Returns its cells level by level, each level in the reading order of the unrotated shape.
 pub fn Piece.cells(self) -> List<Cell> {
   claim every cell: Cell { result.has(cell) == @covers(cell) }
-  claim result.size == @shape.points.size and result.all_distinct(cell => cell)
+  claim result.size == @shape.square_list().size and result.all_distinct(cell => cell)
 
-  // The pose is the top left corner of the cells' bounding box.
-  claim every cell in result { cell.x >= @pose.x and cell.y >= @pose.y }
+  // The pose is the top left corner of the cells' bounding box, on the first of their layers.
+  claim every cell in result {
+    cell.x >= @pose.x and cell.y >= @pose.y and cell.layer >= @pose.layer
+  }
+
+  claim any cell in result { cell.layer == @pose.layer }
   claim (any cell in result { cell.x == @pose.x }) and any cell in result { cell.y == @pose.y }
 
   @shape.cells(@pose)
@@ -135,7 +141,7 @@ pub fn Grid.obstacles(self, shape: Shape, pose: Pose) -> List<Obstacle> {
   claim result.all_distinct(obstacle => obstacle)
 
   // Such a shape is wholly outside, and its cells' coordinates could overflow.
-  if pose.x >= @width() or pose.y >= @height() { return [:edge] }
+  if pose.x >= @width() or pose.y >= @height() or pose.layer >= @layers() { return [:edge] }
   var found = Set<Obstacle>()
   cells = shape.cells(pose)
   for at, cell in cells {

@@ -85,10 +85,8 @@ test "a pose far outside is refused, and doesn't overflow" {
   var grid = Grid<Text>(3, 3)
   far = each(Int.min_value(), Int.max_value())
   pose = each(Pose(far, 0), Pose(0, far), Pose(0, 0, far))
-  expect grid.place(Shape.rectangle(2, 2), pose, "crate") fails Refused {
-    obstacle: :edge,
-    value: "crate",
-  }
+  shape = each(Shape.rectangle(2, 2), Shape.of_squares([Square(0, 0, 0), Square(1, 1, 1)]))
+  expect grid.place(shape, pose, "crate") fails Refused { obstacle: :edge, value: "crate" }
 }
 
 test "ids stay in order, and a removed one isn't reused" {
@@ -110,4 +108,19 @@ test "a preview has the cells that get covered" (first: (i8, i8), others: List<(
   id = grid.place(shape, pose, "net")
   expect preview.points.all(point => grid.at(Cell(3 + point.x, 2 + point.y, 1)) == :piece(id))
   expect grid.piece(id)?.cells().size == preview.points.size
+}
+
+test "a tall preview has the cells that get covered on each layer" (
+  first: (i8, i8, i8),
+  others: List<(i8, i8, i8)>,
+) {
+  shape =
+    Shape.of_squares(([first] + others).map(((x, y, level)) => Square(x % 8, y % 8, level % 4)))
+  pose = Pose(3, 2, layer: 1, rotation: each(Rotation.all))
+  preview = shape.rotated(pose.rotation)
+  var grid = Grid<Text>(3 + preview.width, 2 + preview.height, 1 + preview.levels)
+  id = grid.place(shape, pose, "rack")
+  cells = preview.squares().map(square => Cell(3 + square.x, 2 + square.y, 1 + square.level))
+  expect cells.all(cell => grid.at(cell) == :piece(id))
+  expect grid.piece(id)?.cells().size == cells.size
 }

@@ -2,14 +2,19 @@
 
 must only panic explicitly
 
-import ./geometry { Cell, Point, Pose, Rotation }
+import ./geometry { Cell, Point, Pose, Rotation, Square }
 
-// One or more squares, which needn't touch. They're kept in reading order, with no repeats and no
-// empty margin, so two shapes are equal if they look the same.
+// One or more squares, which needn't touch, on one or more levels. They're kept in reading order,
+// with no repeats and no empty margin, so two shapes are equal if they look the same.
 pub type Shape {
+  // The shape as it's seen from above, with a point wherever any level has a square.
   pub readonly points: List<Point>,
   pub readonly width: Size,
   pub readonly height: Size,
+  pub readonly levels: Size = 1,
+  // A tall shape's squares, level by level. A flat one's are just its points, so it leaves this
+  // empty, and a copy of it has only one list to allocate.
+  stacked: List<Square> = [],
 }
   claim @points.size > 0
   claim every point in @points { 0 <= point.x < @width and 0 <= point.y < @height }
@@ -21,10 +26,11 @@ pub type Shape {
   claim any point in @points { point.y == 0 }
   claim any point in @points { point.x == @width - 1 }
   claim any point in @points { point.y == @height - 1 }
+  claim if @levels == 1 { @stacked.is_empty() } else { is_stack(@stacked, @points, @levels) }
 
 Shape is Equal
 
-// A shape is too_large if its width or height doesn't fit in a Size.
+// A shape is too_large if its width, its height or its number of levels doesn't fit in a Size.
 pub type ShapeError = empty | too_large | unknown_mark(Char)
 
 ShapeError is Shown {
@@ -43,7 +49,7 @@ fn legible(mark: Char) -> Text {
   if mark is '!'..='~' { "'{mark}'" } else { "U+{Int(mark).hex(4).upper_ascii()}" }
 }
 
-// Makes a shape from squares in any order. Only their positions relative to each other matter.
+// Makes a flat shape from squares in any order. Only their positions relative to each other matter.
 pub fn Shape.of(points: [Point]) -> Shape fails ShapeError {
   claim succeeds == (points.size > 0 and is_compact(points))
   claim if fails error {
@@ -51,7 +57,7 @@ pub fn Shape.of(points: [Point]) -> Shape fails ShapeError {
   }
 
   claim if succeeds {
-    any corner: Point { are_offsets(result.points, points, corner) }
+    result.levels == 1 and any corner: Point { are_offsets(result.points, points, corner) }
   }
 
   (left, width) = span(points.map(point => point.x))
@@ -61,6 +67,28 @@ pub fn Shape.of(points: [Point]) -> Shape fails ShapeError {
   squares.dedup()
   prove are_offsets(squares, points, Point { x: left, y: top })
   Shape { points: squares, width, height }
+}
+
+// The same for squares that each give their level. An empty level between two others is kept.
+pub fn Shape.of_squares(squares: [Square]) -> Shape fails ShapeError {
+  claim succeeds == (squares.size > 0 and fit_in_a_box(squares))
+  claim if fails error {
+    error == if squares.is_empty() { ShapeError.empty } else { :too_large }
+  }
+
+  claim if succeeds {
+    any corner: Square { are_shifted(result.square_list(), squares, corner) }
+  }
+
+  outline = Shape.of(squares.map(square => square.point()))
+  (first, levels) = span(squares.map(square => square.level))
+  if levels == 1 { return outline }
+  (left, _) = span(squares.map(square => square.x))
+  (top, _) = span(squares.map(square => square.y))
+  var stacked = squares.map(square => Square(square.x - left, square.y - top, square.level - first))
+  stacked.sort_by(square => (square.level, square.y, square.x))
+  stacked.dedup()
+  Shape { ..outline, levels, stacked }
 }
 
 // Returns the least of some numbers, and the length of the range that holds them all.
@@ -89,9 +117,12 @@ pub fn Shape.parse(picture: Str) -> Shape fails ShapeError {
 pub fn Shape.rectangle(width: Int, height: Int) -> Shape fails ShapeError {
   claim succeeds == (1 <= width <= Size.largest() and 1 <= height <= Size.largest())
   claim if succeeds {
-    result.width == width and result.height == height and every point: Point {
-      result.points.has(point) == (0 <= point.x < width and 0 <= point.y < height)
-    }
+    result.width == width
+      and result.height == height
+      and result.levels == 1
+      and every point: Point {
+        result.points.has(point) == (0 <= point.x < width and 0 <= point.y < height)
+      }
   }
 
   if width < 1 or height < 1 { fail :empty }
@@ -116,6 +147,27 @@ pub fn Shape.rectangle(width: Int, height: Int) -> Shape fails ShapeError {
   Shape.of(points)
 }
 
+// Returns all the squares, level by level, and each level in reading order.
+pub fn Shape.squares(self) -> List<Square> {
+  claim result == @square_list()
+
+  if @levels == 1 { @points.map(point => point.on(0)) } else { @stacked }
+}
+
+// Returns the squares on one level, in reading order. The first level is 0.
+pub fn Shape.points_on(self, level: Int) -> List<Point> {
+  claim every point: Point { result.has(point) == @square_list().has(point.on(level)) }
+
+  if @levels == 1 {
+    return if level == 0 { @points } else { [] }
+  }
+
+  start = @stacked.partition_point(square => square.level < level)
+  end = @stacked.partition_point(square => square.level <= level)
+  @stacked[start..end].map(square => square.point())
+}
+
+// Turns all the levels together, within the box around them.
 pub fn Shape.rotated(self, rotation: Rotation) -> Shape {
   claim never panics
 
@@ -123,7 +175,8 @@ pub fn Shape.rotated(self, rotation: Rotation) -> Shape {
   claim every pose: Pose {
     every cell: Cell {
       if pose.rotation == rotation {
-        @covers(pose, cell) == any point in result.points { is_drawn_on(pose, point, cell) }
+        @covers(pose, cell)
+          == any square in result.square_list() { is_drawn_on(pose, square, cell) }
       }
     }
   }
@@ -131,22 +184,40 @@ pub fn Shape.rotated(self, rotation: Rotation) -> Shape {
   claim (result.width, result.height)
     == if rotation is :unturned | :half_turn { (@width, @height) } else { (@height, @width) }
 
-  Shape.of(@points.map(point => @turn(point, rotation))) catch _ {
+  claim result.levels == @levels
+
+  {
+    if @levels == 1 {
+      Shape.of(@points.map(point => @turn(point, rotation)))
+    } else {
+      Shape.of_squares(@stacked.map(square => @turn(square.point(), rotation).on(square.level)))
+    }
+  } catch _ {
     panic("rotating a shape keeps its squares, and the lengths of its sides")
   }
 }
 
-// Returns the cells that the shape covers in a pose.
+// Returns the cells that the shape covers in a pose, in the order of its squares.
 internal fn Shape.cells(self, pose: Pose) -> List<Cell> {
-  proved require pose.x <= Size.largest() and pose.y <= Size.largest()
+  proved require pose.x <= Size.largest()
+    and pose.y <= Size.largest()
+    and pose.layer <= Size.largest()
   claim every cell: Cell { result.has(cell) == @covers(pose, cell) }
-  claim result.size == @points.size and result.all_distinct(cell => cell)
-  claim every i, point in @points { @lands_on(pose, point, result[i]) }
+  claim result.size == @square_list().size and result.all_distinct(cell => cell)
+  claim every i, square in @square_list() { @lands_on(pose, square, result[i]) }
 
-  @points.map(point => {
-    turned = @turn(point, pose.rotation)
-    Cell(pose.x + turned.x, pose.y + turned.y, pose.layer)
-  })
+  if @levels == 1 { return @points.map(point => @cell(pose, point.on(0))) }
+  @stacked.map(square => @cell(pose, square))
+}
+
+fn Shape.cell(self, pose: Pose, square: Square) -> Cell {
+  require 0 <= square.x < @width and 0 <= square.y < @height and 0 <= square.level < @levels
+  proved require pose.x <= Size.largest()
+    and pose.y <= Size.largest()
+    and pose.layer <= Size.largest()
+
+  turned = @turn(square.point(), pose.rotation)
+  Cell(pose.x + turned.x, pose.y + turned.y, pose.layer + square.level)
 }
 
 // Returns where a square ends up, measured from the corner of the rotated bounding box.
@@ -164,6 +235,29 @@ fn Shape.turn(self, point: Point, rotation: Rotation) -> Point {
 // The claims are written in terms of these definitions, which are never compiled.
 
 spec fn reads_before(a: Point, b: Point) -> Bool { a.y < b.y or (a.y == b.y and a.x < b.x) }
+
+spec fn comes_before(a: Square, b: Square) -> Bool {
+  a.level < b.level or (a.level == b.level and reads_before(a.point(), b.point()))
+}
+
+// Whether some squares are in order, reach from the first level to the last, and look like those
+// points from above.
+spec fn is_stack(squares: [Square], points: [Point], levels: Int) -> Bool {
+  (every j in 0..squares.size {
+    every i in 0..j { comes_before(squares[i], squares[j]) }
+  })
+    and (every square in squares { 0 <= square.level < levels and points.has(square.point()) })
+    and (every point in points {
+      any square in squares { square.point() == point }
+    })
+    and (any square in squares { square.level == 0 })
+    and any square in squares { square.level == levels - 1 }
+}
+
+// All the squares of a shape, whether it's flat or tall.
+pub spec fn Shape.square_list(self) -> [Square] {
+  if @levels == 1 { @points.map(point => point.on(0)) } else { @stacked }
+}
 
 // Whether some points fit in a box whose sides are Sizes.
 pub spec fn is_compact(points: [Point]) -> Bool {
@@ -186,39 +280,70 @@ spec fn is_offset(square: Point, point: Point, corner: Point) -> Bool {
   point.x == corner.x + square.x and point.y == corner.y + square.y
 }
 
+// The same three for squares that have levels.
+pub spec fn fit_in_a_box(squares: [Square]) -> Bool {
+  every a in squares {
+    every b in squares {
+      a.x - b.x < Size.largest()
+        and a.y - b.y < Size.largest()
+        and a.level - b.level < Size.largest()
+    }
+  }
+}
+
+pub spec fn are_shifted(squares: [Square], given: [Square], corner: Square) -> Bool {
+  (every square in squares {
+    any each in given { is_shifted(square, each, corner) }
+  })
+    and every each in given {
+      any square in squares { is_shifted(square, each, corner) }
+    }
+}
+
+spec fn is_shifted(square: Square, given: Square, corner: Square) -> Bool {
+  is_offset(square.point(), given.point(), corner.point())
+    and given.level == corner.level + square.level
+}
+
 pub spec fn Shape.covers(self, pose: Pose, cell: Cell) -> Bool {
-  any point in @points { @lands_on(pose, point, cell) }
+  any square in @square_list() { @lands_on(pose, square, cell) }
 }
 
-internal spec fn Shape.lands_on(self, pose: Pose, point: Point, cell: Cell) -> Bool {
-  cell.x == @column(pose, point) and cell.y == @row(pose, point) and cell.layer == pose.layer
+internal spec fn Shape.lands_on(self, pose: Pose, square: Square, cell: Cell) -> Bool {
+  cell.x == @column(pose, square)
+    and cell.y == @row(pose, square)
+    and cell.layer == pose.layer + square.level
 }
 
-spec fn is_drawn_on(pose: Pose, point: Point, cell: Cell) -> Bool {
-  cell.x == pose.x + point.x and cell.y == pose.y + point.y and cell.layer == pose.layer
+spec fn is_drawn_on(pose: Pose, square: Square, cell: Cell) -> Bool {
+  cell.x == pose.x + square.x
+    and cell.y == pose.y + square.y
+    and cell.layer == pose.layer + square.level
 }
 
 // Whether all of the shape is within a grid of this size.
 internal spec fn Shape.is_within(self, pose: Pose, width: Int, height: Int, layers: Int) -> Bool {
-  0 <= pose.layer < layers and every point in @points {
-    0 <= @column(pose, point) < width and 0 <= @row(pose, point) < height
+  every square in @square_list() {
+    0 <= @column(pose, square) < width
+      and 0 <= @row(pose, square) < height
+      and 0 <= pose.layer + square.level < layers
   }
 }
 
-internal spec fn Shape.column(self, pose: Pose, point: Point) -> Int {
+internal spec fn Shape.column(self, pose: Pose, square: Square) -> Int {
   pose.x + match pose.rotation {
-    :unturned => point.x
-    :clockwise => @height - 1 - point.y
-    :half_turn => @width - 1 - point.x
-    :counterclockwise => point.y
+    :unturned => square.x
+    :clockwise => @height - 1 - square.y
+    :half_turn => @width - 1 - square.x
+    :counterclockwise => square.y
   }
 }
 
-internal spec fn Shape.row(self, pose: Pose, point: Point) -> Int {
+internal spec fn Shape.row(self, pose: Pose, square: Square) -> Int {
   pose.y + match pose.rotation {
-    :unturned => point.y
-    :clockwise => point.x
-    :half_turn => @height - 1 - point.y
-    :counterclockwise => @width - 1 - point.x
+    :unturned => square.y
+    :clockwise => square.x
+    :half_turn => @height - 1 - square.y
+    :counterclockwise => @width - 1 - square.x
   }
 }

@@ -104,3 +104,44 @@ fn expect_legible(mark: Char) {
     expect digits.size == 4 or (digits.size > 4 and not digits.starts_with("0"))
   }
 }
+
+test "squares that give their levels make a tall shape, and an empty level between is kept" {
+  shape = Shape.of_squares([Square(8, 5, 1), Square(7, 5, 1), Square(8, 5, -1), Square(8, 5, 1)])
+  expect (shape.width, shape.height, shape.levels) == (2, 1, 3)
+  expect shape.squares() == [Square(1, 0, 0), Square(0, 0, 2), Square(1, 0, 2)]
+  expect shape.points_on(0) == [Point(1, 0)] and shape.points_on(2) == [Point(0, 0), Point(1, 0)]
+  expect shape.points_on(each(1, -1, 3, Int.min_value(), Int.max_value())).is_empty()
+  expect shape.points == [Point(0, 0), Point(1, 0)]
+}
+
+test "a shape of one level is the flat shape that looks the same" {
+  bar = Shape.rectangle(2, 1)
+  level = each(0, 7, Int.min_value(), Int.max_value())
+  expect Shape.of_squares([Square(4, 2, level), Square(3, 2, level)]) == bar
+  expect bar.levels == 1 and bar.squares() == [Square(0, 0, 0), Square(1, 0, 0)]
+  expect bar.points_on(0) == bar.points and bar.points_on(each(-1, 1)).is_empty()
+}
+
+test "no squares are refused, and so are levels that are too far apart" {
+  expect Shape.of_squares([]) fails :empty
+  far = 1 << 56
+  expect Shape.of_squares([Square(0, 0, 1), Square(0, 0, far)]).levels == far
+  beyond =
+    each(Square(far, 0, 1), Square(0, far, 1), Square(0, 0, far), Square(0, 0, Int.min_value()))
+  expect Shape.of_squares([Square(0, 0, 0), beyond]) fails :too_large
+}
+
+test "a quarter turn takes every level round the same box" (
+  first: (i8, i8, i8),
+  others: List<(i8, i8, i8)>,
+) {
+  squares = ([first] + others).map(((x, y, level)) => Square(x, y, level))
+  shape = Shape.of_squares(squares)
+  turned = shape.rotated(:clockwise)
+  expect turned
+    == Shape.of_squares(squares.map(square => Square(-square.y, square.x, square.level)))
+  for level in 0..shape.levels {
+    expect Set.of(turned.points_on(level))
+      == Set.of(shape.points_on(level).map(point => Point(shape.height - 1 - point.y, point.x)))
+  }
+}

@@ -15,11 +15,12 @@ proof fn group_has_room<T: Owned>(
   claim grid.allows(moves)
 
   prove every id, to in moves { grid.board.holds(grid.pieces[id].shape, to) } by {
-    prove every point in grid.pieces[id].shape.points {
-      0 <= grid.pieces[id].shape.column(to, point) < grid.width()
-        and 0 <= grid.pieces[id].shape.row(to, point) < grid.height()
+    prove every square in grid.pieces[id].shape.square_list() {
+      0 <= grid.pieces[id].shape.column(to, square) < grid.width()
+        and 0 <= grid.pieces[id].shape.row(to, square) < grid.height()
+        and 0 <= to.layer + square.level < grid.layers()
     } by {
-      square_steps(grid, id, direction, to, point)
+      square_steps(grid, id, direction, to, square)
     }
   }
 
@@ -28,13 +29,13 @@ proof fn group_has_room<T: Owned>(
       if grid.pieces[id].shape.covers(to, cell) { grid.steps_onto(id, direction, cell) }
     }
   } by {
-    prove every point in grid.pieces[id].shape.points {
+    prove every square in grid.pieces[id].shape.square_list() {
       any from: Cell {
         grid.at(from) == :piece(id)
-          and grid.pieces[id].shape.lands_on(to, point, from.step(direction))
+          and grid.pieces[id].shape.lands_on(to, square, from.step(direction))
       }
     } by {
-      square_steps(grid, id, direction, to, point)
+      square_steps(grid, id, direction, to, square)
     }
   }
 
@@ -62,16 +63,21 @@ proof fn square_steps<T: Owned>(
   id: PieceId,
   direction: Direction,
   to: Pose,
-  point: Point,
+  square: Square,
 ) {
-  require grid.pieces.has(id) and grid.pieces[id].shape.points.has(point)
+  require grid.pieces.has(id) and grid.pieces[id].shape.square_list().has(square)
   require is_slid(to, grid.pieces[id].pose, direction, 1)
   claim any from: Cell {
-    grid.at(from) == :piece(id) and grid.pieces[id].shape.lands_on(to, point, from.step(direction))
+    grid.at(from) == :piece(id) and grid.pieces[id].shape.lands_on(to, square, from.step(direction))
   }
 
   shape = grid.pieces[id].shape
   pose = grid.pieces[id].pose
-  from = Cell { x: shape.column(pose, point), y: shape.row(pose, point), layer: pose.layer }
+  from = Cell {
+    x: shape.column(pose, square),
+    y: shape.row(pose, square),
+    layer: pose.layer + square.level,
+  }
+
   prove grid.at(from) == :piece(id)
 }

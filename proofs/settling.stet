@@ -36,9 +36,9 @@ proof fn stays_inside<T: Owned>(
   claim plan.distance(id) < Size.max_items()
 
   piece = grid.pieces[id]
-  point = piece.shape.points[0]
-  (x, y) = (piece.shape.column(piece.pose, point), piece.shape.row(piece.pose, point))
-  from = Cell { x, y, layer: piece.pose.layer }
+  square = piece.shape.square_list()[0]
+  (x, y) = (piece.shape.column(piece.pose, square), piece.shape.row(piece.pose, square))
+  from = Cell { x, y, layer: piece.pose.layer + square.level }
   prove grid.at(from) == :piece(id)
   beyond = match direction {
     :up => Cell { ..from, y: -1 }
@@ -106,11 +106,12 @@ proof fn run_has_room<T: Owned>(
   claim grid.allows(moves)
 
   prove every id, to in moves { grid.board.holds(grid.pieces[id].shape, to) } by {
-    prove every point in grid.pieces[id].shape.points {
-      0 <= grid.pieces[id].shape.column(to, point) < grid.width()
-        and 0 <= grid.pieces[id].shape.row(to, point) < grid.height()
+    prove every square in grid.pieces[id].shape.square_list() {
+      0 <= grid.pieces[id].shape.column(to, square) < grid.width()
+        and 0 <= grid.pieces[id].shape.row(to, square) < grid.height()
+        and 0 <= to.layer + square.level < grid.layers()
     } by {
-      square_slides(grid, id, direction, distances[id], to, point)
+      square_slides(grid, id, direction, distances[id], to, square)
     }
   }
 
@@ -151,13 +152,13 @@ proof fn cells_slide<T: Owned>(
     grid.pieces[id].shape.covers(to, cell) == grid.slides_onto(id, direction, distance, cell)
   }
 
-  prove every point in grid.pieces[id].shape.points {
+  prove every square in grid.pieces[id].shape.square_list() {
     any from: Cell {
       grid.at(from) == :piece(id)
-        and grid.pieces[id].shape.lands_on(grid.pieces[id].pose, point, from)
+        and grid.pieces[id].shape.lands_on(grid.pieces[id].pose, square, from)
     }
   } by {
-    square_slides(grid, id, direction, distance, to, point)
+    square_slides(grid, id, direction, distance, to, square)
   }
 }
 
@@ -168,15 +169,15 @@ proof fn square_slides<T: Owned>(
   direction: Direction,
   distance: Size,
   to: Pose,
-  point: Point,
+  square: Square,
 ) {
-  require grid.pieces.has(id) and grid.pieces[id].shape.points.has(point)
+  require grid.pieces.has(id) and grid.pieces[id].shape.square_list().has(square)
   require is_slid(to, grid.pieces[id].pose, direction, distance)
   claim any from: Cell {
     any cell: Cell {
       grid.at(from) == :piece(id)
-        and grid.pieces[id].shape.lands_on(grid.pieces[id].pose, point, from)
-        and grid.pieces[id].shape.lands_on(to, point, cell)
+        and grid.pieces[id].shape.lands_on(grid.pieces[id].pose, square, from)
+        and grid.pieces[id].shape.lands_on(to, square, cell)
         and cell.is_past(from, direction, distance)
         and (grid.at(cell) == :outside) == not grid.board.contains(cell)
     }
@@ -184,9 +185,19 @@ proof fn square_slides<T: Owned>(
 
   shape = grid.pieces[id].shape
   pose = grid.pieces[id].pose
-  from = Cell { x: shape.column(pose, point), y: shape.row(pose, point), layer: pose.layer }
-  cell = Cell { x: shape.column(to, point), y: shape.row(to, point), layer: pose.layer }
-  prove shape.lands_on(to, point, cell) and cell.is_past(from, direction, distance)
+  from = Cell {
+    x: shape.column(pose, square),
+    y: shape.row(pose, square),
+    layer: pose.layer + square.level,
+  }
+
+  cell = Cell {
+    x: shape.column(to, square),
+    y: shape.row(to, square),
+    layer: pose.layer + square.level,
+  }
+
+  prove shape.lands_on(to, square, cell) and cell.is_past(from, direction, distance)
 }
 
 // If a group could slide after the pieces had gone furthest, they could have gone further.
@@ -270,9 +281,15 @@ proof fn occupant_slides<T: Owned>(
     (was, pose) = (before.pieces[id].pose, after.pieces[id].pose)
     prove after.has_slid(before, id, direction, distances.get(id) else 0)
     prove identical(after.piece(id)?.shape, before.piece(id)?.shape)
-    if shape.points.first_where(point => shape.lands_on(was, point, from)) is some(point) {
-      to = Cell { x: shape.column(pose, point), y: shape.row(pose, point), layer: pose.layer }
-      prove after.pieces[id].shape.lands_on(pose, point, to)
+    if shape.square_list().first_where(square => shape.lands_on(was, square, from))
+        is some(square) {
+      to = Cell {
+        x: shape.column(pose, square),
+        y: shape.row(pose, square),
+        layer: pose.layer + square.level,
+      }
+
+      prove after.pieces[id].shape.lands_on(pose, square, to)
       prove after.at(to) == :piece(id) and to.is_past(from, direction, distances.get(id) else 0)
     }
   }
