@@ -99,7 +99,19 @@ fn span(numbers: [Int]) -> (Int, Size) fails ShapeError {
 }
 
 // Reads a picture such as "##\n#.", in which # is a square, and a dot or a space is a gap.
-pub fn Shape.parse(picture: Str) -> Shape fails ShapeError {
+pub fn Shape.parse(picture: Str) -> Shape fails ShapeError { Shape.of(points_in(picture)) }
+
+// Reads a picture for each level, first level first. They line up at their top left corners.
+pub fn Shape.parse_levels(pictures: [Str]) -> Shape fails ShapeError {
+  var squares = List<Square>()
+  for level, picture in pictures {
+    for point in points_in(picture) { squares.push(point.on(level)) }
+  }
+
+  Shape.of_squares(squares)
+}
+
+fn points_in(picture: Str) -> List<Point> fails ShapeError {
   var points = List<Point>()
   for y, line in picture.lines() {
     for x, mark in line.char_list() {
@@ -111,7 +123,7 @@ pub fn Shape.parse(picture: Str) -> Shape fails ShapeError {
     }
   }
 
-  Shape.of(points)
+  points
 }
 
 pub fn Shape.rectangle(width: Int, height: Int) -> Shape fails ShapeError {
@@ -145,6 +157,33 @@ pub fn Shape.rectangle(width: Int, height: Int) -> Shape fails ShapeError {
 
   prove points.has(Point(0, 0)) and points.has(Point(width - 1, height - 1))
   Shape.of(points)
+}
+
+// Makes a solid box, with the same rectangle on each level.
+pub fn Shape.box(width: Int, height: Int, levels: Int) -> Shape fails ShapeError {
+  claim succeeds
+    == (1 <= width <= Size.largest()
+      and 1 <= height <= Size.largest()
+      and 1 <= levels <= Size.largest())
+  claim if succeeds {
+    result.width == width
+      and result.height == height
+      and result.levels == levels
+      and every square: Square {
+        result.square_list().has(square)
+          == (0 <= square.x < width and 0 <= square.y < height and 0 <= square.level < levels)
+      }
+  }
+
+  if width < 1 or height < 1 or levels < 1 { fail :empty }
+  if Size.of(levels) is none { fail :too_large }
+  base = Shape.rectangle(width, height)
+  var squares = List<Square>()
+  for level in 0..levels {
+    for point in base.points { squares.push(point.on(level)) }
+  }
+
+  Shape.of_squares(squares)
 }
 
 // Returns all the squares, level by level, and each level in reading order.

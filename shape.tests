@@ -145,3 +145,61 @@ test "a quarter turn takes every level round the same box" (
       == Set.of(shape.points_on(level).map(point => Point(shape.height - 1 - point.y, point.x)))
   }
 }
+
+test "pictures line up at their corners, and lose only the margins that they all have" {
+  shape = Shape.parse_levels([".", "..#", ".", ".##", "."])
+  expect (shape.width, shape.height, shape.levels) == (2, 1, 3)
+  expect shape.squares() == [Square(1, 0, 0), Square(0, 0, 2), Square(1, 0, 2)]
+  expect Shape.parse_levels(["\n\n#", "\n.#"]).squares() == [Square(0, 1, 0), Square(1, 0, 1)]
+}
+
+test "one picture, or a box of one level, is a flat shape" {
+  expect Shape.parse_levels(["##"]) == Shape.rectangle(2, 1)
+  expect Shape.parse_levels(["", "##", ".."]) == Shape.rectangle(2, 1)
+  expect Shape.box(2, 1, 1) == Shape.rectangle(2, 1)
+}
+
+test "a box has the same rectangle on each level" {
+  expect Shape.box(3, 2, 2) == Shape.parse_levels(["###\n###", "###\n###"])
+  expect Shape.box(3, 2, 2) != Shape.rectangle(3, 2)
+}
+
+test "bad pictures and boxes are refused" {
+  expect Shape.parse_levels([]) fails :empty
+  expect Shape.parse_levels([".", "."]) fails :empty
+  expect Shape.parse_levels(["#", "x"]) fails :unknown_mark('x')
+  (nothing, huge) = (each(0, -1), each((1 << 56) + 1, Int.max_value()))
+  for (width, height, levels) in [
+    (2, 1, nothing),
+    (huge, 1, nothing),
+    (nothing, 1, huge),
+    (1, nothing, 2),
+  ] {
+    expect Shape.box(width, height, levels) fails :empty
+  }
+
+  for (width, height, levels) in [(huge, 1, 2), (1, huge, 2), (1 << 40, 1, huge)] {
+    expect Shape.box(width, height, levels) fails :too_large
+  }
+}
+
+test "pictures have a square for each #" (levels: List<List<List<Bool>>>) {
+  pictures = levels.map(rows => {
+    rows.map(row => row.map(is_square => if is_square { "#" } else { "." }).join("")).join("\n")
+  })
+
+  var squares = List<Square>()
+  for level, rows in levels {
+    for y, row in rows {
+      for x, is_square in row {
+        if is_square { squares.push(Square(x, y, level)) }
+      }
+    }
+  }
+
+  if squares.is_empty() {
+    expect Shape.parse_levels(pictures) fails :empty
+  } else {
+    expect Shape.parse_levels(pictures) == Shape.of_squares(squares)
+  }
+}
