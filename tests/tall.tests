@@ -1,0 +1,95 @@
+// Pieces that span several layers.
+
+import polygrid { Cell, Grid, PieceId, Pose, Refused, Shape, Stuck }
+import ./pictures { rows_of }
+
+const crate: Shape = Shape.parse("#")
+const post: Shape = Shape.box(1, 1, 2)
+const table: Shape = Shape.parse_levels(["#.#", "###"])
+const crane: Shape = Shape.parse_levels(["#..", "###"])
+
+// Draws each layer, first layer first, with a slash between its rows.
+fn layers_of(grid: Grid<Char>) -> List<Text> {
+  List.filled_by(grid.layers(), layer => rows_of(grid, layer).join("/"))
+}
+
+fn cells_of(grid: Grid<Char>, id: PieceId) -> List<Cell> {
+  grid.piece(id)?.cells() else panic("{id} isn't on the grid")
+}
+
+test "each level lies on the next layer, and an empty one covers nothing" {
+  var grid = Grid<Char>(4, 1, 4)
+  shape = Shape.parse_levels([".", "..#", ".", ".##", "."])
+  expect grid.place(shape, Pose(1, 0, each(2, -1)), 's') fails Refused { obstacle: :edge, .. }
+  id = grid.place(shape, Pose(1, 0, 1), 's')
+  expect cells_of(grid, id) == [Cell(2, 0, 1), Cell(1, 0, 3), Cell(2, 0, 3)]
+  expect layers_of(grid) == ["....", "..s.", "....", ".ss."]
+}
+
+test "a table is placed over a crate, and removed, as one piece" {
+  var grid = Grid<Char>(3, 1, 2)
+  c = grid.place(crate, Pose(2, 0, 0), 'c')
+  grid.block(Cell(0, 0, 1))
+  expect grid.obstacles(table, Pose(0, 0, 0)) == [:piece(c), :blocked(Cell(0, 0, 1))]
+  expect grid.place(table, Pose(0, 0, 0), 't') fails Refused { obstacle: :piece(c), value: 't' }
+
+  grid.unblock(Cell(0, 0, 1))
+  grid.move(c, Pose(1, 0, 0))
+  t = grid.place(table, Pose(0, 0, 0), 't')
+  expect grid.count() == 2 and layers_of(grid) == ["tct", "ttt"]
+  expect grid.remove(t) == 't' and layers_of(grid) == [".c.", "..."]
+}
+
+test "a shape that starts below the first layer still meets what's above" {
+  var grid = Grid<Char>(1, 1, 1)
+  c = grid.place(crate, Pose(0, 0), 'c')
+  expect grid.obstacles(post, Pose(0, 0, -1)) == [:edge, :piece(c)]
+  expect grid.obstacles(post, Pose(0, 0, 0)) == [:piece(c), :edge]
+}
+
+test "a crane turns all its levels within one box, or none of them" {
+  var grid = Grid<Char>(3, 3, 2)
+  id = grid.place(crane, Pose(0, 0, 0), 'c')
+  grid.rotate(id)
+  expect cells_of(grid, id) == [Cell(0, 0, 0), Cell(0, 0, 1), Cell(0, 1, 1), Cell(0, 2, 1)]
+  grid.rotate(id)
+  expect layers_of(grid) == ["..c/.../...", "ccc/.../..."]
+  grid.block(Cell(0, 1, 1))
+  expect grid.rotate(id) fails Stuck { piece: id, obstacle: :blocked(Cell(0, 1, 1)) }
+  expect layers_of(grid) == ["..c/.../...", "ccc/#../..."]
+}
+
+test "a push passes from layer to layer, and an obstacle on any of them stops it" {
+  var grid = Grid<Char>(6, 1, 2)
+  a = grid.place(crate, Pose(0, 0, 0), 'a')
+  p = grid.place(post, Pose(1, 0, 0), 'p')
+  b = grid.place(crate, Pose(2, 0, 1), 'b')
+  _ = grid.place(crate, Pose(0, 0, 1), 'c')
+  grid.block(Cell(4, 0, 1))
+  expect grid.push(a, :right) == [a, p, b]
+  expect layers_of(grid) == [".ap...", "c.pb#."]
+  expect grid.push(a, :right) fails Stuck { piece: b, obstacle: :blocked(Cell(4, 0, 1)) }
+  expect layers_of(grid) == [".ap...", "c.pb#."]
+}
+
+test "a crate pushes a table by its leg, and what's on top stays" {
+  var grid = Grid<Char>(4, 1, 3)
+  t = grid.place(table, Pose(0, 0, 0), 't')
+  a = grid.place(crate, Pose(1, 0, 0), 'a')
+  _ = grid.place(crate, Pose(1, 0, 2), 'b')
+  expect grid.push(a, :right) == [a, t]
+  expect grid.push(a, :right) fails Stuck { piece: t, obstacle: :edge }
+  expect layers_of(grid) == [".tat", ".ttt", ".b.."]
+}
+
+test "a post changes layers whole, alone or with others" {
+  var grid = Grid<Char>(1, 1, 3)
+  p = grid.place(post, Pose(0, 0, 0), 'p')
+  c = grid.place(crate, Pose(0, 0, 2), 'c')
+  expect grid.move(p, Pose(0, 0, 1)) fails Stuck { piece: p, obstacle: :piece(c) }
+  too_high = Map.of_pairs([(p, Pose(0, 0, 2)), (c, Pose(0, 0, 0))])
+  expect grid.move_all(too_high) fails Stuck { piece: p, obstacle: :edge }
+  expect layers_of(grid) == ["p", "p", "c"]
+  grid.move_all(Map.of_pairs([(p, Pose(0, 0, 1)), (c, Pose(0, 0, 0))]))
+  expect layers_of(grid) == ["c", "p", "p"]
+}
