@@ -5,6 +5,9 @@ must only panic explicitly
 
 import ./board { PieceId }
 
+// No grid is longer than this.
+internal const horizon = Size.max_items()
+
 internal data Slide { piece: PieceId, distance: Size }
 
 fn is_shorter(a: Slide, b: Slide) -> Bool { a.distance < b.distance }

@@ -4,11 +4,11 @@ pub module
 
 must only panic explicitly
 
-part moving, pushing, settling, proofs/pushing, proofs/repeating, proofs/settling
+part forcing, moving, pushing, settling, proofs/pushing, proofs/repeating, proofs/settling
 
 import ./board as boards { Board }
 import ./geometry
-import ./limits { Limits, Plan, Slide }
+import ./limits { Limits, Plan, Slide, horizon }
 import ./shape as shapes
 
 pub type BadSize = boards.BadSize
@@ -45,7 +45,19 @@ pub fn Piece.cells(self) -> List<Cell> {
   @shape.cells(@pose)
 }
 
+fn Piece.has_cell_on(self, layer: Int) -> Bool {
+  claim result == @lies_on(layer)
+
+  if layer == @pose.layer { return true }
+  @pose.layer < layer < @pose.layer + @shape.levels
+    and not @shape.points_on(layer - @pose.layer).is_empty()
+}
+
 pub spec fn Piece.covers(self, cell: Cell) -> Bool { @shape.covers(@pose, cell) }
+
+pub spec fn Piece.lies_on(self, layer: Int) -> Bool {
+  any square in @shape.square_list() { @pose.layer + square.level == layer }
+}
 
 // Holds pieces that each carry a T.
 pub type Grid<T: Owned> {

@@ -3,22 +3,29 @@
 part of polygrid
 
 // Moves the pieces to where they'd end up if each were pushed until none could be. Returns how far
-// they went, leaving out those that stayed. If a layer is given, the others are left alone.
+// they went, leaving out those that stayed. If a layer is given, only the pieces that have a cell
+// on it are pushed, and others move only as far as they're forced.
 pub fn Grid.settle(edit self, direction: Direction, layer: Int? = none) -> Map<PieceId, Size> {
   // Each piece slides just as far as the result says, and nothing else changes.
   claim @has_contents_of(old self)
   claim every id: PieceId { @has_slid(old self, id, direction, result.get(id) else 0) }
 
-  // Only pieces on that layer move, and none of them passes through anything.
-  claim every id, distance in result { distance > 0 and (old self).lies_on(id, layer) }
+  // No piece passes through anything.
+  claim every id, distance in result { distance > 0 and (old self).piece(id) is not none }
   claim (old self).has_clear_run(direction, result)
 
-  // Nothing is left there that could be pushed that way.
+  // A piece with no cell on that layer moves only as far as it's forced, which takes a tall piece.
+  claim (old self).are_forced(result, direction, layer)
+  claim if (old self).is_flat_on(layer) {
+    every id, _ in result { (old self).lies_on(id, layer) }
+  }
+
+  // Nothing is left on that layer that could be pushed that way.
   claim @is_at_rest(direction, layer)
   claim terminates
   claim never panics
 
-  distances = @free_distances(direction, layer)
+  distances = @settled_distances(direction, layer)
   @slide(direction, distances)
   proof comes_to_rest(old self, self, direction, layer, distances)
   distances
@@ -46,57 +53,85 @@ fn Grid.slide(edit self, direction: Direction, distances: Map<PieceId, Size>) {
   @apply(moves)
 }
 
-// Returns how far each piece can go, leaving out those that can't move.
-fn Grid.free_distances(self, direction: Direction, layer: Int?) -> Map<PieceId, Size> {
-  claim every id, distance in result { distance > 0 and @lies_on(id, layer) }
+// Returns how far settling takes each piece, leaving out those that stay.
+fn Grid.settled_distances(self, direction: Direction, layer: Int?) -> Map<PieceId, Size> {
+  claim every id, distance in result { distance > 0 and @pieces.has(id) }
   claim @has_clear_run(direction, result)
   claim @are_furthest(result, direction, layer)
+  claim @are_forced(result, direction, layer)
+  claim if @is_flat_on(layer) {
+    every id, _ in result { @lies_on(id, layer) }
+  }
+
+  only = layer else return @free_distances(@pieces.keys(), direction)
+  pushed = @pieces_on(only)
+
+  // Flat pieces on one layer can only run into each other.
+  if pushed.all(id => @pieces[id].shape.levels == 1) { return @free_distances(pushed, direction) }
+
+  // Whatever is in a pushed piece's way gives way, so it goes as far as if everything settled.
+  group = @within_reach(pushed, direction)
+  free = @free_distances(group, direction)
+  @forced_distances(group, direction, free.filter((id, _) => @pieces[id].has_cell_on(only)))
+}
+
+fn Grid.pieces_on(self, layer: Int) -> List<PieceId> {
+  claim every id: PieceId { result.has(id) == @lies_on(id, layer) }
+  claim result.all_distinct(id => id)
+
+  var ids = List<PieceId>()
+  for id, piece in @pieces {
+    if piece.has_cell_on(layer) { ids.push(id) }
+  }
+
+  ids
+}
+
+// Returns how far each piece of a group can go, leaving out those that can't move. The group has
+// all that its members could run into.
+fn Grid.free_distances(self, group: [PieceId], direction: Direction) -> Map<PieceId, Size> {
+  claim every id, distance in result { 0 < distance <= horizon and group.has(id) }
+  claim @has_clear_run(direction, result)
+  claim every plan: Plan {
+    if @fits(plan, direction, group) {
+      every id in group { plan.distance(id) <= (result.get(id) else 0) }
+    }
+  }
 
   prove every plan: Plan {
     every id: PieceId {
-      if @fits(plan, direction, layer) and @lies_on(id, layer) {
-        plan.distance(id) < Size.max_items()
-      }
+      if @fits(plan, direction, group) and group.has(id) { plan.distance(id) < Size.max_items() }
     }
   } by {
-    stays_inside(self, plan, direction, layer, id)
+    stays_inside(self, plan, direction, group, id)
   }
 
-  distances = @limits(direction, layer).furthest()
+  distances = @limits(group, direction).furthest()
 
   // A piece that the search missed could go any distance, so it missed none.
   spec found = Plan { listed: distances, others: Size.largest() }
-  prove every id: PieceId {
-    if @lies_on(id, layer) { distances.has(id) }
-  }
-
+  prove every id in group { distances.has(id) }
   moving = distances.filter((_, distance) => distance > 0)
-  proof run_is_clear(self, found, direction, layer, moving)
+  proof run_is_clear(self, found, direction, group, moving)
   moving
 }
 
-// Measures the gap ahead of each cell of each piece that's to settle.
-fn Grid.limits(self, direction: Direction, layer: Int?) -> Limits {
-  claim every plan: Plan { result.allow(plan) == @fits(plan, direction, layer) }
+// Measures the gap ahead of each cell of each piece in a group.
+fn Grid.limits(self, group: [PieceId], direction: Direction) -> Limits {
+  proved require every id in group { @pieces.has(id) }
+  claim every plan: Plan { result.allow(plan) == @fits(plan, direction, group) }
   claim every id: PieceId {
-    if result.restrict(id) { @lies_on(id, layer) }
+    if result.restrict(id) { group.has(id) }
   }
 
   var limits = Limits()
-  for id, piece in @pieces {
+  for at, id in group {
     invariant every other: PieceId {
-      if limits.restrict(other) { @lies_on(other, layer) }
+      if limits.restrict(other) { group.has(other) }
     }
 
-    invariant every plan: Plan {
-      limits.allow(plan) == every other: PieceId {
-        if @lies_on(other, layer) and not _rest.has(other) {
-          @stops_in_time(other, plan, direction)
-        }
-      }
-    }
+    invariant every plan: Plan { limits.allow(plan) == @fits(plan, direction, group[..at]) }
 
-    if layer is some(only) and piece.pose.layer != only { continue }
     @measure(id, direction, edit limits)
   }
 
@@ -156,9 +191,43 @@ fn Grid.look_ahead(self, from: Cell, direction: Direction) -> (Size, Obstacle) {
 
 // The claims are written in terms of these definitions, which are never compiled.
 
-// Whether a piece is on the grid, and on that layer if one is given.
+// Whether a piece is on the grid, and has a cell on that layer if one is given.
 pub spec fn Grid.lies_on(self, id: PieceId, layer: Int?) -> Bool {
-  @piece(id) is some(piece) and (layer is none or layer == piece.pose.layer)
+  @piece(id) is some(piece) and if layer is some(only) { piece.lies_on(only) } else { true }
+}
+
+// Whether each piece that has a cell on the layer has just one level.
+pub spec fn Grid.is_flat_on(self, layer: Int?) -> Bool {
+  every id, piece in @pieces {
+    if @lies_on(id, layer) { piece.shape.levels == 1 }
+  }
+}
+
+// Whether no piece goes further than those on the layer force it to. That is, in any clear run that
+// takes those as far, every piece goes as far.
+pub spec fn Grid.are_forced(
+  self,
+  distances: Map<PieceId, Size>,
+  direction: Direction,
+  layer: Int?,
+) -> Bool {
+  every rival: Map<PieceId, Size> {
+    if @has_clear_run(direction, rival) and @keeps_up(rival, distances, layer) {
+      every id, distance in distances { distance <= (rival.get(id) else 0) }
+    }
+  }
+}
+
+// Whether a rival run takes each piece on the layer at least that far.
+pub spec fn Grid.keeps_up(
+  self,
+  rival: Map<PieceId, Size>,
+  distances: Map<PieceId, Size>,
+  layer: Int?,
+) -> Bool {
+  every id, distance in distances {
+    if @lies_on(id, layer) { distance <= (rival.get(id) else 0) }
+  }
 }
 
 // Whether the pieces can slide that far without passing through anything. Each of their cells has
@@ -194,7 +263,7 @@ spec fn Grid.are_furthest(
 ) -> Bool {
   every plan: Plan {
     every id: PieceId {
-      if @fits(plan, direction, layer) and @lies_on(id, layer) {
+      if @fits(plan, direction, @pieces.keys()) and @lies_on(id, layer) {
         plan.distance(id) <= (distances.get(id) else 0)
       }
     }
@@ -212,11 +281,9 @@ pub spec fn Grid.is_slid_from(
     and every id: PieceId { @has_slid(before, id, direction, distances.get(id) else 0) }
 }
 
-// Whether a plan has every piece on the layer stop in time.
-spec fn Grid.fits(self, plan: Plan, direction: Direction, layer: Int?) -> Bool {
-  every id: PieceId {
-    if @lies_on(id, layer) { @stops_in_time(id, plan, direction) }
-  }
+// Whether a plan has every piece of a group stop in time.
+spec fn Grid.fits(self, plan: Plan, direction: Direction, group: [PieceId]) -> Bool {
+  every id in group { @stops_in_time(id, plan, direction) }
 }
 
 // Whether each of a piece's cells stays behind the first thing that's ahead of it.

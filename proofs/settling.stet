@@ -7,20 +7,19 @@ proof fn keeps_order<T: Owned>(
   grid: Grid<T>,
   plan: Plan,
   direction: Direction,
-  layer: Int?,
+  group: [PieceId],
   from: Cell,
   to: Cell,
 ) {
-  require grid.fits(plan, direction, layer)
-  require grid.at(from) is :piece(id) and grid.lies_on(id, layer)
+  require grid.fits(plan, direction, group)
+  require grid.at(from) is :piece(id) and group.has(id)
   require to.is_ahead_of(from, direction) and grid.at(to) != :empty
   decreases to.along(direction) - from.along(direction)
   claim grid.stays_behind(from, to, plan, direction)
 
   stop = grid.stop_ahead(from, direction)
   if stop != to and grid.at(stop) is :piece(_) {
-    cells_share_layer(grid, layer)
-    keeps_order(grid, plan, direction, layer, stop, to)
+    keeps_order(grid, plan, direction, group, stop, to)
   }
 }
 
@@ -29,10 +28,10 @@ proof fn stays_inside<T: Owned>(
   grid: Grid<T>,
   plan: Plan,
   direction: Direction,
-  layer: Int?,
+  group: [PieceId],
   id: PieceId,
 ) {
-  require grid.fits(plan, direction, layer) and grid.lies_on(id, layer)
+  require grid.fits(plan, direction, group) and group.has(id)
   claim plan.distance(id) < Size.max_items()
 
   piece = grid.pieces[id]
@@ -47,20 +46,20 @@ proof fn stays_inside<T: Owned>(
     :right => Cell { ..from, x: grid.width() }
   }
 
-  keeps_order(grid, plan, direction, layer, from, beyond)
+  keeps_order(grid, plan, direction, group, from, beyond)
 }
 
-// The pieces on the layer can slide as such a plan says, while the others stay.
+// The pieces of the group can slide as such a plan says, while the others stay.
 proof fn run_is_clear<T: Owned>(
   grid: Grid<T>,
   plan: Plan,
   direction: Direction,
-  layer: Int?,
+  group: [PieceId],
   distances: Map<PieceId, Size>,
 ) {
-  require grid.fits(plan, direction, layer)
+  require grid.fits(plan, direction, group)
   require every id: PieceId {
-    (distances.get(id) else 0) == if grid.lies_on(id, layer) { plan.distance(id) } else { 0 }
+    (distances.get(id) else 0) == if group.has(id) { plan.distance(id) } else { 0 }
   }
 
   claim grid.has_clear_run(direction, distances)
@@ -68,17 +67,15 @@ proof fn run_is_clear<T: Owned>(
   prove every from: Cell {
     every to: Cell {
       if grid.at(from) is :piece(id)
-          and grid.lies_on(id, layer)
+          and group.has(id)
           and to.is_ahead_of(from, direction)
           and grid.at(to) != :empty {
         grid.stays_behind(from, to, plan, direction)
       }
     }
   } by {
-    keeps_order(grid, plan, direction, layer, from, to)
+    keeps_order(grid, plan, direction, group, from, to)
   }
-
-  cells_share_layer(grid, layer)
 }
 
 // A piece's cells are all on its own layer.
@@ -235,7 +232,7 @@ proof fn comes_to_rest<T: Owned>(
       )
     }
 
-    prove before.fits(plan, direction, layer)
+    prove before.fits(plan, direction, before.pieces.keys())
   }
 }
 

@@ -77,7 +77,7 @@ test "one layer can settle while the others stay" {
 
 test "settling a layer that the grid doesn't have moves nothing" {
   var grid = grid_of(["a."])
-  expect grid.settle(:right, layer: each(-1, 1, Int.max_value())).is_empty()
+  expect grid.settle(:right, layer: each(-1, 1, Int.min_value(), Int.max_value())).is_empty()
   expect rows_of(grid) == ["a."]
 }
 

@@ -93,3 +93,57 @@ test "a post changes layers whole, alone or with others" {
   grid.move_all(Map.of_pairs([(p, Pose(0, 0, 1)), (c, Pose(0, 0, 0))]))
   expect layers_of(grid) == ["c", "p", "p"]
 }
+
+test "settling one layer moves pieces on others, as far as they're forced" {
+  var grid = Grid<Char>(9, 1, 3)
+  p = grid.place(post, Pose(0, 0, 0), 'p')
+  q = grid.place(post, Pose(2, 0, 1), 'q')
+  a = grid.place(crate, Pose(4, 0, 2), 'a')
+  b = grid.place(crate, Pose(0, 0, 2), 'b')
+  grid.block(Cell(5, 0, 0))
+  expect grid.settle(:right, layer: 0) == Map.of_pairs([(p, Size(4)), (q, 3), (a, 2)])
+  expect layers_of(grid) == ["....p#...", "....pq...", "b....qa.."]
+  expect grid.settle(:right, layer: 0).is_empty()
+  expect grid.settle(:right) == Map.of_pairs([(q, Size(2)), (a, 2), (b, 6)])
+  expect layers_of(grid) == ["....p#...", "....p..q.", "......bqa"]
+}
+
+test "an empty level doesn't settle with its layer" {
+  var grid = Grid<Char>(5, 1, 3)
+  t = grid.place(Shape.parse_levels(["#", ".", "#"]), Pose(0, 0, 0), 't')
+  c = grid.place(crate, Pose(0, 0, 1), 'c')
+  grid.block(Cell(3, 0, 2))
+  expect grid.settle(:right, layer: 1) == Map.of_pairs([(c, Size(4))])
+  expect grid.settle(:right, layer: 0) == Map.of_pairs([(t, Size(2))])
+  expect layers_of(grid) == ["..t..", "....c", "..t#."]
+}
+
+test "a piece that's only just reached stays, and one that's stuck holds the layer back" {
+  var grid = Grid<Char>(6, 2, 2)
+  p = grid.place(post, Pose(0, 0, 0), 'p')
+  q = grid.place(post, Pose(0, 1, 0), 'q')
+  _ = grid.place(crate, Pose(3, 0, 1), 'a')
+  b = grid.place(crate, Pose(1, 1, 1), 'b')
+  grid.block(Cell(3, 0, 0))
+  grid.block(Cell(3, 1, 1))
+  expect grid.settle(:right, layer: 0) == Map.of_pairs([(p, Size(2)), (q, 1), (b, 1)])
+  expect layers_of(grid) == ["..p#../.q....", "..pa../.qb#.."]
+}
+
+// One push at a time, this would take 600 million steps.
+test "a post sweeps a long row of crates on another layer to the far edge" {
+  count = 20_000
+  var grid = Grid<Int>(3 * count, 1, 2)
+  ids = List.filled_by(count, n => {
+    if n == 0 {
+      grid.place(post, Pose(0, 0, 0), n)
+    } else {
+      grid.place(crate, Pose(2 * n, 0, 1), n)
+    }
+  })
+
+  distances = grid.settle(:right, layer: 0)
+  for n, id in ids {
+    expect distances[id] == 2 * count - n and grid.at(Cell(2 * count + n, 0, 1)) == :piece(id)
+  }
+}
