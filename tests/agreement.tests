@@ -1,28 +1,34 @@
 // Takes the same random steps on a Grid and on the model, and compares them after each one.
 
 import polygrid {
-  Cell, Direction, Grid, NoSuchPiece, Obstacle, PieceId, Point, Pose, Rotation, Shape, Stuck,
+  Cell, Direction, Grid, NoSuchPiece, Obstacle, PieceId, Point, Pose, Rotation, Shape, Square,
+  Stuck,
 }
 import random
 import ./model { Model, ModelPiece, cells_of, quarter_turns }
 
 const width = 6
 const height = 5
-const layers = 2
 
 type Game {
   grid: Grid<Int>,
   model: Model,
   rng: random.Rng,
+  max_levels: Int,
   issued: List<PieceId> = [],
   history: List<(Grid<Int>, Model)> = [],
 }
 
-test "a grid agrees with the plain model" (seed: u64) {
+test "a grid agrees with the plain model" (seed: u64) { play(seed, layers: 2, max_levels: 1) }
+
+test "so does one with tall pieces" (seed: u64) { play(seed, layers: 4, max_levels: 3) }
+
+fn play(seed: u64, layers: Int, max_levels: Int) {
   var game = Game {
     grid: Grid(width, height, layers),
     model: Model { width, height, layers },
     rng: random.new(seed),
+    max_levels,
   }
 
   // Most placements are refused, so it takes a run of them to get a crowded grid.
@@ -50,7 +56,7 @@ fn Game.step(edit self) {
 }
 
 fn Game.compare(self) {
-  for layer in 0..layers {
+  for layer in 0..@model.layers {
     for y in 0..height {
       for x in 0..width {
         expect @grid.at(Cell(x, y, layer)) == @model.at(Cell(x, y, layer))
@@ -63,24 +69,33 @@ fn Game.compare(self) {
   for expected in @model.pieces {
     piece = @grid.piece(expected.id) else panic("{expected.id} is missing")
     expect piece.pose == expected.pose
-    expect Set.of(piece.cells()) == Set.of(cells_of(expected.squares, expected.pose))
+    expect piece.cells() == cells_of(expected.squares, expected.pose)
   }
 }
 
 // Returns a pose that's sometimes over the edge.
 fn Game.any_pose(edit self) -> Pose {
   (x, y) = (@rng.below(width + 1) - 1, @rng.below(height + 1) - 1)
-  Pose(x, y, @rng.below(layers), Rotation.all[@rng.below(4)])
+  Pose(x, y, @rng.below(@model.layers), Rotation.all[@rng.below(4)])
 }
 
 fn Game.place(edit self) {
   // Scattered squares interlock far more often than connected ones.
   reach = 1 + @rng.below(3)
-  squares = List.filled_by(1 + @rng.below(4), _ => Point(@rng.below(reach), @rng.below(3)))
-  (shape, pose, value) = (Shape.of(squares), @any_pose(), @rng.below(1000))
+  drawn = List.filled_by(1 + @rng.below(4), _ => {
+    Square(@rng.below(reach), @rng.below(3), @rng.below(@max_levels))
+  })
+
+  shape = if @max_levels == 1 {
+    Shape.of(drawn.map(square => Point(square.x, square.y)))
+  } else {
+    Shape.of_squares(drawn)
+  }
+
+  (pose, value) = (@any_pose(), @rng.below(1000))
   obstacles = @grid.obstacles(shape, pose)
-  in_reading_order = squares.sorted_by(point => (point.y, point.x))
-  expected = @model.obstacles(cells_of(in_reading_order, pose)).keys()
+  squares = Set.of(drawn).keys().sorted_by(square => (square.level, square.y, square.x))
+  expected = @model.obstacles(cells_of(squares, pose)).keys()
   expect obstacles == expected
   id = @grid.place(shape, pose, value) catch refused {
     expect expected.first() == refused.obstacle and refused.value == value
@@ -157,7 +172,7 @@ fn Game.push(edit self, id: PieceId, direction: Direction) {
 }
 
 fn Game.settle(edit self, direction: Direction) {
-  layer = if @rng.below(2) == 0 { none } else { some(@rng.below(layers)) }
+  layer = if @rng.below(2) == 0 { none } else { some(@rng.below(@model.layers)) }
   distances = @grid.settle(direction, layer)
   expect Map.of_pairs(distances.map((id, distance) => (id, Int(distance))))
     == @model.settle(direction, layer)

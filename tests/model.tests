@@ -1,9 +1,9 @@
 // A slow, plain version of the grid, written from the spec. It keeps no index of its cells, and
 // calls none of the package's code.
 
-import polygrid { Cell, Direction, Obstacle, Occupant, PieceId, Point, Pose, Rotation }
+import polygrid { Cell, Direction, Obstacle, Occupant, PieceId, Pose, Rotation, Square }
 
-pub data ModelPiece { id: PieceId, squares: List<Point>, pose: Pose, value: Int }
+pub data ModelPiece { id: PieceId, squares: List<Square>, pose: Pose, value: Int }
 
 pub data Model {
   width: Int,
@@ -13,19 +13,21 @@ pub data Model {
   pieces: List<ModelPiece> = [],
 }
 
-// Turns the squares a quarter at a time, and then brings their corner to the pose.
-pub fn cells_of(squares: [Point], pose: Pose) -> List<Cell> {
+// Turns the squares a quarter at a time, and then brings the corner of all their levels to the
+// pose.
+pub fn cells_of(squares: [Square], pose: Pose) -> List<Cell> {
   var turned = copy squares
   for _ in 0..quarter_turns(pose.rotation) {
-    turned = turned.map(point => Point { x: -point.y, y: point.x })
+    turned = turned.map(square => Square { x: -square.y, y: square.x, level: square.level })
   }
 
-  left = turned.map(point => point.x).min() else panic("a shape has a square")
-  top = turned.map(point => point.y).min() else panic("a shape has a square")
-  turned.map(point => Cell {
-    x: pose.x + point.x - left,
-    y: pose.y + point.y - top,
-    layer: pose.layer,
+  left = turned.map(square => square.x).min() else panic("a shape has a square")
+  top = turned.map(square => square.y).min() else panic("a shape has a square")
+  first = turned.map(square => square.level).min() else panic("a shape has a square")
+  turned.map(square => Cell {
+    x: pose.x + square.x - left,
+    y: pose.y + square.y - top,
+    layer: pose.layer + square.level - first,
   })
 }
 
@@ -114,10 +116,15 @@ pub fn Model.shove(edit self, id: PieceId, direction: Direction) -> Set<PieceId>
   moved
 }
 
-// Pushes pieces until none can be pushed, and returns how often each one moved.
+// Pushes the pieces that have a cell on the layer until none can be pushed, and returns how often
+// each one moved.
 pub fn Model.settle(edit self, direction: Direction, layer: Int?) -> Map<PieceId, Int> {
   var distances = Map<PieceId, Int>(), is_moving = true
-  ids = @pieces.filter(piece => layer is none or piece.pose.layer == layer).map(piece => piece.id)
+  pushed = @pieces.filter(piece => {
+    layer is none or cells_of(piece.squares, piece.pose).any(cell => cell.layer == layer)
+  })
+
+  ids = pushed.map(piece => piece.id)
   while is_moving {
     is_moving = false
     for id in ids {

@@ -1,4 +1,4 @@
-import polygrid { Cell, Direction, Grid, PieceId, Point, Pose, Rotation, Shape }
+import polygrid { Cell, Direction, Grid, PieceId, Pose, Rotation, Shape, Square }
 import random
 import ./pictures { grid_of, id_of, rows_of }
 
@@ -96,52 +96,65 @@ test "a long chain with gaps in it closes up at the far edge" {
 test "settling agrees with pushes on wide, tall and crowded grids" (seed: u64) {
   var rng = random.new(seed)
   (width, height) = [(60, 3), (3, 60), (20, 20)][rng.below(3)]
-  var grid = scattered(width, height, edit rng), pushed = copy grid
+  start = scattered(width, height, max_levels: each(1, 2, 3), edit rng)
   direction = Direction.all[rng.below(4)]
-  layer = if rng.below(2) == 0 { none } else { some(rng.below(2)) }
-  expect grid.settle(direction, layer) == push_until_stuck(edit pushed, direction, layer, edit rng)
-  for id in grid.ids() { expect grid.piece(id) == pushed.piece(id) }
+  for layer in [none, some(rng.below(start.layers()))] {
+    var grid = copy start, pushed = copy start
+    expect grid.settle(direction, layer)
+      == push_until_stuck(edit pushed, direction, layer, edit rng)
+    for id in grid.ids() { expect grid.piece(id) == pushed.piece(id) }
+  }
 }
 
 // Each run draws new stamps for its ids.
 test "the same calls give the same numbers, orders and messages" (seed: u64) {
-  expect transcript(seed) == transcript(seed)
+  max_levels = each(1, 3)
+  expect transcript(seed, max_levels) == transcript(seed, max_levels)
 }
 
-fn transcript(seed: u64) -> List<Text> {
-  var rng = random.new(seed), grid = scattered(12, 12, edit rng), lines = List<Text>()
+fn transcript(seed: u64, max_levels: Int) -> List<Text> {
+  var rng = random.new(seed), grid = scattered(12, 12, max_levels, edit rng), lines = List<Text>()
   for id in grid.ids() {
     lines.push(("{grid.push(id, Direction.all[rng.below(4)])}") catch failure { "{failure}" })
   }
 
-  lines + ["{grid.ids()}", "{grid.settle(:down)}"]
+  lines + ["{grid.ids()}", "{grid.settle(:down)}", "{grid.settle(:left, layer: 0)}"]
 }
 
-// Returns two layers with a few blocked cells, and pieces whose squares are spread out so that they
-// often interlock.
-fn scattered(width: Int, height: Int, edit rng: random.Rng) -> Grid<Int> {
-  var grid = Grid<Int>(width, height, layers: 2)
+// Returns a grid with one more layer than its tallest shape, a few blocked cells, and pieces whose
+// squares are spread out so that they often interlock.
+fn scattered(width: Int, height: Int, max_levels: Int, edit rng: random.Rng) -> Grid<Int> {
+  layers = max_levels + 1
+  var grid = Grid<Int>(width, height, layers)
   for _ in 0..rng.below(8) {
-    grid.block(Cell(rng.below(width), rng.below(height), rng.below(2)))
+    grid.block(Cell(rng.below(width), rng.below(height), rng.below(layers)))
   }
 
   for n in 0..rng.below(200) {
-    squares = List.filled_by(1 + rng.below(5), _ => Point(rng.below(6), rng.below(3)))
-    pose = Pose(rng.below(width), rng.below(height), rng.below(2), Rotation.all[rng.below(4)])
-    _ = grid.place(Shape.of(squares), pose, n) catch _ { continue }
+    squares = List.filled_by(
+      1 + rng.below(5),
+      _ => Square(rng.below(6), rng.below(3), rng.below(max_levels)),
+    )
+    pose = Pose(rng.below(width), rng.below(height), rng.below(layers), Rotation.all[rng.below(4)])
+    _ = grid.place(Shape.of_squares(squares), pose, n) catch _ { continue }
   }
 
   grid
 }
 
-// Pushes the pieces in a random order until none can be, and returns how often each one moved.
+// Pushes the pieces that have a cell on the layer in a random order until none can be, and returns
+// how often each one moved.
 fn push_until_stuck(
   edit grid: Grid<Int>,
   direction: Direction,
   layer: Int?,
   edit rng: random.Rng,
 ) -> Map<PieceId, Size> {
-  var ids = grid.ids().filter(id => layer is none or grid.piece(id)?.pose.layer == layer)
+  var ids = grid.ids().filter(id => {
+    layer is none
+      or (grid.piece(id) is some(piece) and piece.cells().any(cell => cell.layer == layer))
+  })
+
   var distances = Map<PieceId, Size>(), is_moving = true
   while is_moving {
     is_moving = false
