@@ -4,12 +4,33 @@ part of polygrid
 
 // Returns some pieces, and then all that they could run into, directly or through others.
 fn Grid.within_reach(self, pushed: [PieceId], direction: Direction) -> List<PieceId> {
+  proved require pushed.all_distinct(id => id) and every id in pushed { @pieces.has(id) }
+  claim @is_self_contained(result, direction) and every id in pushed { result.has(id) }
+
   var group = copy pushed, members = Set.of(pushed), next = 0
   while next < group.size {
-    for gap in @gaps_ahead(group[next], direction) {
+    decreases @pieces.size - next
+    invariant group.all_distinct(member => member)
+    invariant 0 <= next <= group.size and every id in pushed { group.has(id) }
+    invariant every id: PieceId { members.has(id) == group.has(id) }
+    invariant every member in group { @pieces.has(member) }
+    invariant every member in group[..next] { @meets_only(member, direction, group) }
+
+    proof pigeonhole(group, member => member, @pieces.keys())
+    spec before = group
+    gaps = @gaps_ahead(group[next], direction)
+    for at, gap in gaps {
+      invariant group.all_distinct(member => member) and before.is_prefix_of(group)
+      invariant every id: PieceId { members.has(id) == group.has(id) }
+      invariant every member in group { @pieces.has(member) }
+      invariant every done in gaps[..at] { group.has(done.piece) }
+
       if members.add(gap.piece) { group.push(gap.piece) }
     }
 
+    prove every id in before { group.has(id) }
+    prove every member in before[..next] { @meets_only(member, direction, group) }
+    prove @meets_only(before[next], direction, group)
     next += 1
   }
 
@@ -28,30 +49,163 @@ fn Grid.forced_distances(
   direction: Direction,
   goals: Map<PieceId, Size>,
 ) -> Map<PieceId, Size> {
-  var limits = Limits()
-  for id in group {
-    limits.add(Slide { piece: id, distance: horizon - (goals.get(id) else 0) }, none)
-    for gap in @gaps_ahead(id, direction) { limits.add(gap, id) }
+  proved require @is_self_contained(group, direction)
+  proved require every _, goal in goals { goal <= horizon }
+  claim every id, distance in result { distance > 0 and group.has(id) }
+  claim @meets_goals(Plan { listed: result }, group, direction, goals)
+  claim every rival: Map<PieceId, Size> {
+    if @meets_goals(Plan { listed: rival }, group, direction, goals) {
+      every id, distance in result { distance <= (rival.get(id) else 0) }
+    }
   }
 
+  var limits = Limits()
+  for at, id in group {
+    invariant every other: PieceId {
+      if limits.restrict(other) { group.has(other) }
+    }
+
+    invariant every plan: Plan {
+      limits.allow(plan) == @meets_goals(plan.mirrored(), group[..at], direction, goals)
+    }
+
+    @limit_shortfall(id, direction, goals.get(id) else 0, edit limits)
+  }
+
+  spec all = limits
   shortfalls = limits.furthest()
+
+  // A piece that the search missed could fall short by any distance, so it missed none.
+  spec found = Plan { listed: shortfalls, others: Size.largest() }
+  prove @meets_goals(found.mirrored(), group, direction, goals)
+  prove every id in group { shortfalls.has(id) and shortfalls[id] <= horizon }
   var distances = Map<PieceId, Size>()
   for id, shortfall in shortfalls {
+    invariant every other: PieceId {
+      distances.get(other)
+        == if shortfalls.get(other) is some(short) and short < horizon and not _rest.has(other) {
+          some(horizon - short)
+        } else {
+          none
+        }
+    }
+
     if shortfall < horizon { distances[id] = horizon - shortfall }
+  }
+
+  prove every id in group {
+    Plan { listed: distances }.distance(id) == found.mirrored().distance(id)
+  }
+
+  prove every rival: Map<PieceId, Size> {
+    if @meets_goals(Plan { listed: rival }, group, direction, goals) {
+      every id, distance in distances { distance <= (rival.get(id) else 0) }
+    }
+  } by {
+    plan = Plan { listed: rival }.mirrored()
+    prove identical(plan.mirrored(), Plan { listed: rival })
+    prove all.allow(plan)
+    prove plan.is_within(shortfalls)
   }
 
   distances
 }
 
+// Notes that a piece has to reach its goal, and to take along those that it runs into.
+fn Grid.limit_shortfall(self, id: PieceId, direction: Direction, goal: Size, edit limits: Limits) {
+  proved require @pieces.has(id) and goal <= horizon
+  claim every plan: Plan {
+    limits.allow(plan)
+      == ((old limits).allow(plan)
+        and goal <= plan.mirrored().distance(id)
+        and @is_given_way(id, plan.mirrored(), direction))
+  }
+
+  claim every other: PieceId {
+    if limits.restrict(other) and not (old limits).restrict(other) {
+      other == id or any gap: Slide { @has_gap(id, direction, gap) and gap.piece == other }
+    }
+  }
+
+  limits.add(Slide { piece: id, distance: horizon - goal }, none)
+  spec before = limits
+  gaps = @gaps_ahead(id, direction)
+  for at, gap in gaps {
+    invariant every other: PieceId {
+      if limits.restrict(other) and not before.restrict(other) {
+        any done in gaps[..at] { done.piece == other }
+      }
+    }
+
+    invariant every plan: Plan {
+      limits.allow(plan)
+        == (before.allow(plan) and every done in gaps[..at] { plan.keeps_to(done, id) })
+    }
+
+    limits.add(gap, id)
+  }
+}
+
 // Returns the other piece that each of a piece's cells would run into, if any, and how soon.
 fn Grid.gaps_ahead(self, id: PieceId, direction: Direction) -> List<Slide> {
   proved require @pieces.has(id)
+  claim every gap: Slide { result.has(gap) == @has_gap(id, direction, gap) }
+  claim every gap in result { @pieces.has(gap.piece) and gap.distance <= horizon }
 
   var gaps = List<Slide>()
-  for cell in @pieces[id].cells() {
+  cells = @pieces[id].cells()
+  for at, cell in cells {
+    invariant every gap in gaps { @pieces.has(gap.piece) and gap.distance <= horizon }
+    invariant every gap: Slide {
+      gaps.has(gap)
+        == (gap.piece != id and any done in cells[..at] { @is_gap(done, direction, gap) })
+    }
+
     (distance, obstacle) = @look_ahead(cell, direction)
     if obstacle is :piece(leader) and leader != id { gaps.push(Slide { piece: leader, distance }) }
   }
 
   gaps
+}
+
+// The claims are written in terms of these definitions, which are never compiled.
+
+// Whether the first thing ahead of a cell is that piece, after that many empty cells.
+spec fn Grid.is_gap(self, from: Cell, direction: Direction, gap: Slide) -> Bool {
+  stop = @stop_ahead(from, direction)
+  @at(stop) == :piece(gap.piece) and stop.is_past(from, direction, gap.distance + 1)
+}
+
+spec fn Grid.has_gap(self, id: PieceId, direction: Direction, gap: Slide) -> Bool {
+  gap.piece != id and any cell: Cell { @at(cell) == :piece(id) and @is_gap(cell, direction, gap) }
+}
+
+spec fn Grid.meets_only(self, id: PieceId, direction: Direction, group: [PieceId]) -> Bool {
+  every gap: Slide {
+    if @has_gap(id, direction, gap) { group.has(gap.piece) }
+  }
+}
+
+// Whether a group has every piece that one of its members could run into.
+spec fn Grid.is_self_contained(self, group: [PieceId], direction: Direction) -> Bool {
+  every id in group { @pieces.has(id) and @meets_only(id, direction, group) }
+}
+
+// Whether a plan has the pieces ahead of one go far enough to stay ahead. It may still meet a wall.
+spec fn Grid.is_given_way(self, id: PieceId, plan: Plan, direction: Direction) -> Bool {
+  every gap: Slide {
+    if @has_gap(id, direction, gap) { plan.distance(id) <= gap.distance + plan.distance(gap.piece) }
+  }
+}
+
+spec fn Grid.meets_goals(
+  self,
+  plan: Plan,
+  group: [PieceId],
+  direction: Direction,
+  goals: Map<PieceId, Size>,
+) -> Bool {
+  every id in group {
+    (goals.get(id) else 0) <= plan.distance(id) and @is_given_way(id, plan, direction)
+  }
 }

@@ -114,12 +114,20 @@ internal fn Limits.furthest(take self) -> Map<PieceId, Size> {
 // The claims are written in terms of these definitions, which are never compiled.
 
 // A distance for every piece, which is the listed one or else that of the others. The pieces that
-// are pushed go one step beyond it.
-internal spec data Plan { listed: Map<PieceId, Size>, others: Size = 0, pushed: List<PieceId> = [] }
+// are pushed go one step beyond it. A mirrored plan has each fall that far short of the horizon.
+internal spec data Plan {
+  listed: Map<PieceId, Size>,
+  others: Size = 0,
+  pushed: List<PieceId> = [],
+  is_mirrored: Bool = false,
+}
 
 internal spec fn Plan.distance(self, id: PieceId) -> Int {
-  (@listed.get(id) else @others) + if @pushed.has(id) { 1 } else { 0 }
+  plain = (@listed.get(id) else @others) + if @pushed.has(id) { 1 } else { 0 }
+  if @is_mirrored { horizon - plain } else { plain }
 }
+
+internal spec fn Plan.mirrored(self) -> Plan { Plan { ..self, is_mirrored: not @is_mirrored } }
 
 internal spec fn Plan.keeps_to(self, gap: Slide, leader: PieceId?) -> Bool {
   @distance(gap.piece) <= gap.distance + if leader is some(id) { @distance(id) } else { 0 }

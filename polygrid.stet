@@ -4,7 +4,14 @@ pub module
 
 must only panic explicitly
 
-part forcing, moving, pushing, settling, proofs/pushing, proofs/repeating, proofs/settling
+part forcing
+part moving
+part pushing
+part settling
+part proofs/forcing
+part proofs/pushing
+part proofs/repeating
+part proofs/settling
 
 import ./board as boards { Board }
 import ./geometry
@@ -33,6 +40,7 @@ Piece is Equal
 pub fn Piece.cells(self) -> List<Cell> {
   claim every cell: Cell { result.has(cell) == @covers(cell) }
   claim result.size == @shape.square_list().size and result.all_distinct(cell => cell)
+  claim if @shape.levels == 1 { result.size == @shape.points.size }
 
   // The pose is the top left corner of the cells' bounding box, on the first of their layers.
   claim every cell in result {

@@ -81,7 +81,7 @@ pub fn make(edit grid: Grid<Parcel>, take change: Change) {
 pub data Comparison { settled: Grid<Int>, fallen: Map<PieceId, Size>, pushed: Map<PieceId, Size> }
 
 // Settling ends where repeated pushes would, whatever their order. This settles a copy of the grid,
-// and then pushes any pieces of the original that way, if they're on the layer.
+// and then pushes any pieces of the original that way, if they have a cell on the layer.
 pub fn push_and_settle(
   edit grid: Grid<Int>,
   direction: Direction,
@@ -102,12 +102,12 @@ pub fn push_and_settle(
   for id in ids {
     invariant grid.is_reached_from(start, direction, layer, steps)
 
-    if layer is none or grid.piece(id)?.pose.layer == layer {
+    if has_cell_on(grid, id, layer) {
       spec before = grid
       spec earlier = steps
       group = grid.push(id, direction) catch _ { continue }
       steps = one_step_more(steps, group)
-      proof polygrid.push_keeps_to_layer(before, id, direction, layer)
+      proof polygrid.push_is_forced(start, before, direction, layer, earlier, id, steps)
       proof polygrid.push_extends_run(start, before, direction, earlier, group, steps)
     }
   }
@@ -120,6 +120,13 @@ pub fn push_and_settle(
   }
 
   Comparison { settled: twin, fallen: distances, pushed: steps }
+}
+
+fn has_cell_on(grid: Grid<Int>, id: PieceId, layer: Int?) -> Bool {
+  claim result == grid.lies_on(id, layer)
+
+  piece = grid.piece(id) else return false
+  layer is none or piece.cells().any(cell => cell.layer == layer)
 }
 
 fn one_step_more(steps: Map<PieceId, Size>, group: [PieceId]) -> Map<PieceId, Size> {

@@ -46,6 +46,7 @@ fn Grid.slide(edit self, direction: Direction, distances: Map<PieceId, Size>) {
       @pieces.has(other) and is_slid(to, @pieces[other].pose, direction, distances[other])
     }
 
+    proof pose_is_inside(self, id)
     moves[id] = @pieces[id].pose.slid(direction, distance)
   }
 
@@ -67,12 +68,36 @@ fn Grid.settled_distances(self, direction: Direction, layer: Int?) -> Map<PieceI
   pushed = @pieces_on(only)
 
   // Flat pieces on one layer can only run into each other.
-  if pushed.all(id => @pieces[id].shape.levels == 1) { return @free_distances(pushed, direction) }
+  if pushed.all(id => @pieces[id].shape.levels == 1) {
+    proof flat_layer_is_self_contained(self, pushed, direction, only)
+    return @free_distances(pushed, direction)
+  }
 
   // Whatever is in a pushed piece's way gives way, so it goes as far as if everything settled.
   group = @within_reach(pushed, direction)
   free = @free_distances(group, direction)
-  @forced_distances(group, direction, free.filter((id, _) => @pieces[id].has_cell_on(only)))
+  goals = free.filter((id, _) => @pieces[id].has_cell_on(only))
+  prove every id: PieceId {
+    goals.get(id) == if @lies_on(id, layer) { free.get(id) } else { none }
+  }
+
+  distances = @forced_distances(group, direction, goals)
+  proof clear_run_gives_way(self, direction, free)
+  prove @meets_goals(Plan { listed: free }, group, direction, goals)
+  prove every id: PieceId {
+    if @lies_on(id, layer) { distances.get(id) == free.get(id) }
+  }
+
+  proof shorter_run_is_clear(self, group, direction, free, distances)
+  prove every rival: Map<PieceId, Size> {
+    if @has_clear_run(direction, rival) and @keeps_up(rival, distances, layer) {
+      @meets_goals(Plan { listed: rival }, group, direction, goals)
+    }
+  } by {
+    clear_run_gives_way(self, direction, rival)
+  }
+
+  distances
 }
 
 fn Grid.pieces_on(self, layer: Int) -> List<PieceId> {
@@ -90,6 +115,7 @@ fn Grid.pieces_on(self, layer: Int) -> List<PieceId> {
 // Returns how far each piece of a group can go, leaving out those that can't move. The group has
 // all that its members could run into.
 fn Grid.free_distances(self, group: [PieceId], direction: Direction) -> Map<PieceId, Size> {
+  proved require @is_self_contained(group, direction)
   claim every id, distance in result { 0 < distance <= horizon and group.has(id) }
   claim @has_clear_run(direction, result)
   claim every plan: Plan {
@@ -254,7 +280,7 @@ pub spec fn Grid.is_at_rest(self, direction: Direction, layer: Int?) -> Bool {
   }
 }
 
-// Whether no plan that fits takes a piece on the layer any further.
+// Whether no plan in which every piece stops in time takes a piece on the layer any further.
 spec fn Grid.are_furthest(
   self,
   distances: Map<PieceId, Size>,
@@ -263,7 +289,7 @@ spec fn Grid.are_furthest(
 ) -> Bool {
   every plan: Plan {
     every id: PieceId {
-      if @fits(plan, direction, @pieces.keys()) and @lies_on(id, layer) {
+      if @lies_on(id, layer) and every other: PieceId { @stops_in_time(other, plan, direction) } {
         plan.distance(id) <= (distances.get(id) else 0)
       }
     }

@@ -2,6 +2,8 @@
 
 must only panic explicitly
 
+part proofs/shape
+
 import ./geometry { Cell, Point, Pose, Rotation, Square }
 
 // One or more squares, which needn't touch, on one or more levels. They're kept in reading order,
@@ -26,7 +28,13 @@ pub type Shape {
   claim any point in @points { point.y == 0 }
   claim any point in @points { point.x == @width - 1 }
   claim any point in @points { point.y == @height - 1 }
-  claim if @levels == 1 { @stacked.is_empty() } else { is_stack(@stacked, @points, @levels) }
+  claim if @levels == 1 {
+    @stacked.is_empty()
+  } else {
+    are_in_order(@stacked)
+      and fill_out(@stacked, @width, @height, @levels)
+      and is_outline(@points, @stacked)
+  }
 
 Shape is Equal
 
@@ -80,15 +88,36 @@ pub fn Shape.of_squares(squares: [Square]) -> Shape fails ShapeError {
     any corner: Square { are_shifted(result.square_list(), squares, corner) }
   }
 
-  outline = Shape.of(squares.map(square => square.point()))
+  (left, width) = span(squares.map(square => square.x))
+  (top, height) = span(squares.map(square => square.y))
   (first, levels) = span(squares.map(square => square.level))
-  if levels == 1 { return outline }
-  (left, _) = span(squares.map(square => square.x))
-  (top, _) = span(squares.map(square => square.y))
-  var stacked = squares.map(square => Square(square.x - left, square.y - top, square.level - first))
+  shifted = squares.map(square => Square(square.x - left, square.y - top, square.level - first))
+  spec corner = Square { x: left, y: top, level: first }
+  spec given = shifted
+  prove are_shifted(given, squares, corner)
+  shape = Shape.in_box(shifted, width, height, levels)
+  proof same_squares_are_shifted(given, shape.square_list(), squares, corner)
+  shape
+}
+
+// Makes a shape from squares in any order, which touch each side of a box and don't leave it.
+fn Shape.in_box(take squares: List<Square>, width: Size, height: Size, levels: Size) -> Shape {
+  proved require fill_out(squares, width, height, levels)
+  claim result.width == width and result.height == height and result.levels == levels
+  claim every square: Square {
+    result.square_list().has(square) == (old squares).has(square)
+  }
+
+  var stacked = squares
   stacked.sort_by(square => (square.level, square.y, square.x))
   stacked.dedup()
-  Shape { ..outline, levels, stacked }
+  prove every square: Square { stacked.has(square) == (old squares).has(square) }
+  prove are_in_order(stacked) and fill_out(stacked, width, height, levels)
+  var points = stacked.map(square => square.point())
+  points.sort_by(point => (point.y, point.x))
+  points.dedup()
+  prove is_outline(points, stacked)
+  Shape { points, width, height, levels, stacked: if levels == 1 { [] } else { stacked } }
 }
 
 // Returns the least of some numbers, and the length of the range that holds them all.
@@ -180,10 +209,28 @@ pub fn Shape.box(width: Int, height: Int, levels: Int) -> Shape fails ShapeError
   base = Shape.rectangle(width, height)
   var squares = List<Square>()
   for level in 0..levels {
-    for point in base.points { squares.push(point.on(level)) }
+    invariant every square: Square {
+      squares.has(square) == (base.points.has(square.point()) and 0 <= square.level < level)
+    }
+
+    for at, point in base.points {
+      invariant every square: Square {
+        squares.has(square)
+          == ((base.points.has(square.point()) and 0 <= square.level < level)
+            or (base.points[..at].has(square.point()) and square.level == level))
+      }
+
+      squares.push(point.on(level))
+    }
   }
 
-  Shape.of_squares(squares)
+  prove every square: Square {
+    squares.has(square)
+      == (0 <= square.x < width and 0 <= square.y < height and 0 <= square.level < levels)
+  }
+
+  prove squares.has(Square(0, 0, 0)) and squares.has(Square(width - 1, height - 1, levels - 1))
+  Shape.in_box(squares, width, height, levels)
 }
 
 // Returns all the squares, level by level, and each level in reading order.
@@ -225,15 +272,30 @@ pub fn Shape.rotated(self, rotation: Rotation) -> Shape {
 
   claim result.levels == @levels
 
-  {
-    if @levels == 1 {
-      Shape.of(@points.map(point => @turn(point, rotation)))
-    } else {
-      Shape.of_squares(@stacked.map(square => @turn(square.point(), rotation).on(square.level)))
+  if @levels == 1 {
+    points = @points.map(point => @turn(point, rotation))
+    flat = Shape.of(points) catch _ {
+      panic("rotating a shape keeps its squares, and the lengths of its sides")
     }
-  } catch _ {
-    panic("rotating a shape keeps its squares, and the lengths of its sides")
+
+    prove every point: Point { flat.points.has(point) == points.has(point) }
+    prove @turned_squares(rotation) == points.map(point => point.on(0))
+    proof same_points_same_squares(flat, points)
+    proof turned_squares_are_drawn(self, rotation, flat.square_list())
+    return flat
   }
+
+  (width, height) = if rotation is :unturned | :half_turn {
+    (@width, @height)
+  } else {
+    (@height, @width)
+  }
+
+  squares = @stacked.map(square => @turn(square.point(), rotation).on(square.level))
+  prove squares == @turned_squares(rotation)
+  tall = Shape.in_box(squares, width, height, @levels)
+  proof turned_squares_are_drawn(self, rotation, tall.square_list())
+  tall
 }
 
 // Returns the cells that the shape covers in a pose, in the order of its squares.
@@ -279,22 +341,38 @@ spec fn comes_before(a: Square, b: Square) -> Bool {
   a.level < b.level or (a.level == b.level and reads_before(a.point(), b.point()))
 }
 
-// Whether some squares are in order, reach from the first level to the last, and look like those
-// points from above.
-spec fn is_stack(squares: [Square], points: [Point], levels: Int) -> Bool {
-  (every j in 0..squares.size {
+spec fn are_in_order(squares: [Square]) -> Bool {
+  every j in 0..squares.size {
     every i in 0..j { comes_before(squares[i], squares[j]) }
+  }
+}
+
+// Whether some squares are inside a box, and touch each of its six sides.
+spec fn fill_out(squares: [Square], width: Int, height: Int, levels: Int) -> Bool {
+  (every square in squares {
+    0 <= square.x < width and 0 <= square.y < height and 0 <= square.level < levels
   })
-    and (every square in squares { 0 <= square.level < levels and points.has(square.point()) })
-    and (every point in points {
-      any square in squares { square.point() == point }
-    })
+    and (any square in squares { square.x == 0 })
+    and (any square in squares { square.y == 0 })
     and (any square in squares { square.level == 0 })
+    and (any square in squares { square.x == width - 1 })
+    and (any square in squares { square.y == height - 1 })
     and any square in squares { square.level == levels - 1 }
+}
+
+// Whether the points are how some squares look from above.
+spec fn is_outline(points: [Point], squares: [Square]) -> Bool {
+  (every square in squares { points.has(square.point()) }) and every point in points {
+    any square in squares { square.point() == point }
+  }
 }
 
 // All the squares of a shape, whether it's flat or tall.
 pub spec fn Shape.square_list(self) -> [Square] {
+  opaque
+
+  claim result.size > 0 and fill_out(result, @width, @height, @levels)
+
   if @levels == 1 { @points.map(point => point.on(0)) } else { @stacked }
 }
 

@@ -2,7 +2,8 @@
 
 part of polygrid
 
-// Whether pieces on the layer slid that far to make this grid, and passed through nothing.
+// Whether pieces slid that far to make this grid, passed through nothing, and went no further than
+// those on the layer forced them to.
 internal spec fn Grid.is_reached_from(
   self,
   start: Grid<T>,
@@ -12,7 +13,7 @@ internal spec fn Grid.is_reached_from(
 ) -> Bool {
   @is_slid_from(start, direction, distances)
     and start.has_clear_run(direction, distances)
-    and every id, distance in distances { distance > 0 and start.lies_on(id, layer) }
+    and start.are_forced(distances, direction, layer)
 }
 
 // A clear run and then a push make a clear run.
@@ -46,28 +47,43 @@ internal proof fn push_extends_run<T: Owned>(
   }
 }
 
-// The pieces on a layer have none but each other ahead of them, so a push forces no others.
-internal proof fn push_keeps_to_layer<T: Owned>(
+// A push of a piece on the layer moves no piece further than it's forced. A rival run that keeps up
+// takes the pushed piece further than it had gone, and so also each piece that the push forces.
+internal proof fn push_is_forced<T: Owned>(
+  start: Grid<T>,
   grid: Grid<T>,
-  id: PieceId,
   direction: Direction,
   layer: Int?,
+  distances: Map<PieceId, Size>,
+  id: PieceId,
+  extended: Map<PieceId, Size>,
 ) {
-  require grid.lies_on(id, layer)
-  claim every other: PieceId {
-    if grid.forces(id, direction, other) { grid.lies_on(other, layer) }
+  require grid.is_reached_from(start, direction, layer, distances) and grid.lies_on(id, layer)
+  require every other: PieceId {
+    (extended.get(other) else 0)
+      == (distances.get(other) else 0) + if grid.forces(id, direction, other) { 1 } else { 0 }
   }
 
-  group = grid.pieces.keys().filter(other => grid.lies_on(other, layer))
-  prove every other: PieceId { group.has(other) == grid.lies_on(other, layer) }
-  cells_share_layer(grid, layer)
+  claim start.are_forced(extended, direction, layer)
 
-  // A forced piece is in every closed group that has the pushed one.
-  prove grid.is_closed(group, direction)
+  prove start.lies_on(id, layer) and grid.forces(id, direction, id)
+  prove every rival: Map<PieceId, Size> {
+    if start.has_clear_run(direction, rival) and start.keeps_up(rival, extended, layer) {
+      every other, distance in extended { distance <= (rival.get(other) else 0) }
+    }
+  } by {
+    prove start.keeps_up(rival, distances, layer)
+    laggards_can_slide(start, grid, direction, distances, rival)
+    group = start.laggards(distances, rival)
+    prove group.has(id) and grid.is_closed(group, direction)
+    prove every other: PieceId {
+      if grid.forces(id, direction, other) { group.has(other) }
+    }
+  }
 }
 
-// No clear run goes further than one that ends at rest, or else the pieces that it takes further
-// would make a group that could still slide.
+// No clear run takes a piece on the layer further than one that ends at rest, or else the pieces
+// that it takes further would make a group that could still slide.
 internal proof fn rest_is_furthest<T: Owned>(
   start: Grid<T>,
   rested: Grid<T>,
@@ -79,24 +95,42 @@ internal proof fn rest_is_furthest<T: Owned>(
   require rested.is_reached_from(start, direction, layer, distances)
   require rested.is_at_rest(direction, layer)
   require start.has_clear_run(direction, rival)
-    and every id, _ in rival { start.lies_on(id, layer) }
-  claim every id: PieceId { (rival.get(id) else 0) <= (distances.get(id) else 0) }
+  claim start.keeps_up(distances, rival, layer)
 
-  group = rival.keys().filter(id => (rival.get(id) else 0) > (distances.get(id) else 0))
-  prove every id: PieceId {
-    group.has(id) == ((rival.get(id) else 0) > (distances.get(id) else 0))
+  laggards_can_slide(start, rested, direction, distances, rival)
+  prove every id: PieceId { start.lies_on(id, layer) == rested.lies_on(id, layer) }
+}
+
+// The pieces that a rival run takes further.
+spec fn Grid.laggards(self, distances: Map<PieceId, Size>, rival: Map<PieceId, Size>) -> [PieceId] {
+  claim every id: PieceId {
+    result.has(id) == (@pieces.has(id) and (rival.get(id) else 0) > (distances.get(id) else 0))
   }
 
+  @pieces.keys().filter(id => (rival.get(id) else 0) > (distances.get(id) else 0))
+}
+
+// After one run, the pieces that a clear run would take further can slide together.
+proof fn laggards_can_slide<T: Owned>(
+  start: Grid<T>,
+  grid: Grid<T>,
+  direction: Direction,
+  distances: Map<PieceId, Size>,
+  rival: Map<PieceId, Size>,
+) {
+  require grid.is_slid_from(start, direction, distances)
+  require start.has_clear_run(direction, distances) and start.has_clear_run(direction, rival)
+  claim grid.can_slide(start.laggards(distances, rival), direction)
+
+  group = start.laggards(distances, rival)
   prove every cell: Cell {
-    if rested.at(cell) is :piece(id) and group.has(id) {
-      rested.is_passable(cell.step(direction), id, group)
+    if grid.at(cell) is :piece(id) and group.has(id) {
+      grid.is_passable(cell.step(direction), id, group)
     }
   } by {
-    occupant_came(start, rested, direction, distances, cell)
-    occupant_came(start, rested, direction, distances, cell.step(direction))
+    occupant_came(start, grid, direction, distances, cell)
+    occupant_came(start, grid, direction, distances, cell.step(direction))
   }
-
-  prove rested.can_slide(group, direction)
 }
 
 // What's in a cell was as far behind it as it went, and a wall was there all along.

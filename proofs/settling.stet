@@ -11,16 +11,33 @@ proof fn keeps_order<T: Owned>(
   from: Cell,
   to: Cell,
 ) {
+  require grid.is_self_contained(group, direction)
   require grid.fits(plan, direction, group)
   require grid.at(from) is :piece(id) and group.has(id)
   require to.is_ahead_of(from, direction) and grid.at(to) != :empty
   decreases to.along(direction) - from.along(direction)
-  claim grid.stays_behind(from, to, plan, direction)
+  claim grid.ends_behind(from, to, plan, direction, group)
 
   stop = grid.stop_ahead(from, direction)
+  prove grid.stays_behind(from, stop, plan, direction)
+  stop_is_in_group(grid, direction, group, from)
   if stop != to and grid.at(stop) is :piece(_) {
+    prove to.is_ahead_of(stop, direction)
     keeps_order(grid, plan, direction, group, stop, to)
   }
+}
+
+// Like stays_behind, but only the group moves, and none of it goes backward.
+spec fn Grid.ends_behind(
+  self,
+  from: Cell,
+  to: Cell,
+  plan: Plan,
+  direction: Direction,
+  group: [PieceId],
+) -> Bool {
+  lead = if @at(to) is :piece(id) and group.has(id) { max(0, plan.distance(id)) } else { 0 }
+  from.along(direction) + travel(@at(from), plan) < to.along(direction) + lead
 }
 
 // So no piece goes as far as the grid is long.
@@ -31,6 +48,7 @@ proof fn stays_inside<T: Owned>(
   group: [PieceId],
   id: PieceId,
 ) {
+  require grid.is_self_contained(group, direction)
   require grid.fits(plan, direction, group) and group.has(id)
   claim plan.distance(id) < Size.max_items()
 
@@ -57,6 +75,7 @@ proof fn run_is_clear<T: Owned>(
   group: [PieceId],
   distances: Map<PieceId, Size>,
 ) {
+  require grid.is_self_contained(group, direction)
   require grid.fits(plan, direction, group)
   require every id: PieceId {
     (distances.get(id) else 0) == if group.has(id) { plan.distance(id) } else { 0 }
@@ -70,7 +89,7 @@ proof fn run_is_clear<T: Owned>(
           and group.has(id)
           and to.is_ahead_of(from, direction)
           and grid.at(to) != :empty {
-        grid.stays_behind(from, to, plan, direction)
+        grid.ends_behind(from, to, plan, direction, group)
       }
     }
   } by {
@@ -78,13 +97,10 @@ proof fn run_is_clear<T: Owned>(
   }
 }
 
-// A piece's cells are all on its own layer.
-proof fn cells_share_layer<T: Owned>(grid: Grid<T>, layer: Int?) {
-  claim every cell: Cell {
-    if grid.at(cell) is :piece(id) {
-      grid.lies_on(id, layer) == (layer is none or layer == cell.layer)
-    }
-  }
+// A piece has a square on each side of its bounding box, so its corner is on the grid.
+proof fn pose_is_inside<T: Owned>(grid: Grid<T>, id: PieceId) {
+  require grid.pieces.has(id)
+  claim grid.pieces[id].pose.x >= 0 and grid.pieces[id].pose.y >= 0
 }
 
 // Pieces that have a clear run land on nothing, so settling needn't check its moves.
@@ -232,7 +248,7 @@ proof fn comes_to_rest<T: Owned>(
       )
     }
 
-    prove before.fits(plan, direction, before.pieces.keys())
+    prove every id: PieceId { before.stops_in_time(id, plan, direction) }
   }
 }
 
