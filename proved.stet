@@ -63,6 +63,15 @@ pub fn make(edit grid: Grid<Parcel>, take change: Change) {
     }
   }
 
+  // An id that's used up stays so, and if its piece is gone, it stays gone.
+  claim every id: PieceId {
+    if (old grid).has_issued(id) { grid.has_issued(id) }
+  }
+
+  claim every id: PieceId {
+    if (old grid).has_issued(id) and (old grid).piece(id) is none { grid.piece(id) is none }
+  }
+
   match take change {
     :place(shape, pose, parcel) => _ = grid.place(shape, pose, parcel)
     :remove(id) => _ = grid.remove(id)
