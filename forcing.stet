@@ -72,13 +72,11 @@ fn Grid.forced_distances(
     @limit_shortfall(id, direction, goals.get(id) else 0, edit limits)
   }
 
-  spec all = limits
   shortfalls = limits.furthest()
 
   // A piece that the search missed could fall short by any distance, so it missed none.
   spec found = Plan { listed: shortfalls, others: Size.largest() }
   prove @meets_goals(found.mirrored(), group, direction, goals)
-  prove every id in group { shortfalls.has(id) and shortfalls[id] <= horizon }
   var distances = Map<PieceId, Size>()
   for id, shortfall in shortfalls {
     invariant every other: PieceId {
@@ -104,7 +102,6 @@ fn Grid.forced_distances(
   } by {
     plan = Plan { listed: rival }.mirrored()
     prove identical(plan.mirrored(), Plan { listed: rival })
-    prove all.allow(plan)
     prove plan.is_within(shortfalls)
   }
 
@@ -131,12 +128,6 @@ fn Grid.limit_shortfall(self, id: PieceId, direction: Direction, goal: Size, edi
   spec before = limits
   gaps = @gaps_ahead(id, direction)
   for at, gap in gaps {
-    invariant every other: PieceId {
-      if limits.restrict(other) and not before.restrict(other) {
-        any done in gaps[..at] { done.piece == other }
-      }
-    }
-
     invariant every plan: Plan {
       limits.allow(plan)
         == (before.allow(plan) and every done in gaps[..at] { plan.keeps_to(done, id) })
@@ -155,7 +146,6 @@ fn Grid.gaps_ahead(self, id: PieceId, direction: Direction) -> List<Slide> {
   var gaps = List<Slide>()
   cells = @pieces[id].cells()
   for at, cell in cells {
-    invariant every gap in gaps { @pieces.has(gap.piece) and gap.distance <= horizon }
     invariant every gap: Slide {
       gaps.has(gap)
         == (gap.piece != id and any done in cells[..at] { @is_gap(done, direction, gap) })

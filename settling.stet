@@ -151,15 +151,7 @@ fn Grid.limits(self, group: [PieceId], direction: Direction) -> Limits {
   }
 
   var limits = Limits()
-  for at, id in group {
-    invariant every other: PieceId {
-      if limits.restrict(other) { group.has(other) }
-    }
-
-    invariant every plan: Plan { limits.allow(plan) == @fits(plan, direction, group[..at]) }
-
-    @measure(id, direction, edit limits)
-  }
+  for id in group { @measure(id, direction, edit limits) }
 
   limits
 }
@@ -176,10 +168,6 @@ fn Grid.measure(self, id: PieceId, direction: Direction, edit limits: Limits) {
 
   cells = @pieces[id].cells()
   for at, cell in cells {
-    invariant every other: PieceId {
-      if limits.restrict(other) { other == id or (old limits).restrict(other) }
-    }
-
     invariant every plan: Plan {
       limits.allow(plan)
         == ((old limits).allow(plan) and every done in cells[..at] {

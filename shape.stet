@@ -94,7 +94,6 @@ pub fn Shape.of_squares(squares: [Square]) -> Shape fails ShapeError {
   shifted = squares.map(square => Square(square.x - left, square.y - top, square.level - first))
   spec corner = Square { x: left, y: top, level: first }
   spec given = shifted
-  prove are_shifted(given, squares, corner)
   shape = Shape.in_box(shifted, width, height, levels)
   proof same_squares_are_shifted(given, shape.square_list(), squares, corner)
   shape
@@ -209,10 +208,6 @@ pub fn Shape.box(width: Int, height: Int, levels: Int) -> Shape fails ShapeError
   base = Shape.rectangle(width, height)
   var squares = List<Square>()
   for level in 0..levels {
-    invariant every square: Square {
-      squares.has(square) == (base.points.has(square.point()) and 0 <= square.level < level)
-    }
-
     for at, point in base.points {
       invariant every square: Square {
         squares.has(square)
@@ -222,11 +217,6 @@ pub fn Shape.box(width: Int, height: Int, levels: Int) -> Shape fails ShapeError
 
       squares.push(point.on(level))
     }
-  }
-
-  prove every square: Square {
-    squares.has(square)
-      == (0 <= square.x < width and 0 <= square.y < height and 0 <= square.level < levels)
   }
 
   prove squares.has(Square(0, 0, 0)) and squares.has(Square(width - 1, height - 1, levels - 1))

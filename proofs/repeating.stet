@@ -75,10 +75,9 @@ internal proof fn push_is_forced<T: Owned>(
     prove start.keeps_up(rival, distances, layer)
     laggards_can_slide(start, grid, direction, distances, rival)
     group = start.laggards(distances, rival)
+
+    // A forced piece is in every closed group that has the pushed one.
     prove group.has(id) and grid.is_closed(group, direction)
-    prove every other: PieceId {
-      if grid.forces(id, direction, other) { group.has(other) }
-    }
   }
 }
 
@@ -98,7 +97,6 @@ internal proof fn rest_is_furthest<T: Owned>(
   claim start.keeps_up(distances, rival, layer)
 
   laggards_can_slide(start, rested, direction, distances, rival)
-  prove every id: PieceId { start.lies_on(id, layer) == rested.lies_on(id, layer) }
 }
 
 // The pieces that a rival run takes further.

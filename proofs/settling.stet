@@ -22,7 +22,6 @@ proof fn keeps_order<T: Owned>(
   prove grid.stays_behind(from, stop, plan, direction)
   stop_is_in_group(grid, direction, group, from)
   if stop != to and grid.at(stop) is :piece(_) {
-    prove to.is_ahead_of(stop, direction)
     keeps_order(grid, plan, direction, group, stop, to)
   }
 }

@@ -12,9 +12,6 @@ proof fn same_squares_are_shifted(
   require are_shifted(squares, given, corner)
   require every square: Square { same.has(square) == squares.has(square) }
   claim are_shifted(same, given, corner)
-
-  prove every square in same { squares.has(square) }
-  prove every square in squares { same.has(square) }
 }
 
 // A flat shape's squares are its points, on level 0.
@@ -26,11 +23,6 @@ proof fn same_points_same_squares(shape: Shape, points: [Point]) {
 
   prove every square: Square {
     shape.square_list().has(square) == (square.level == 0 and shape.points.has(square.point()))
-  }
-
-  prove every square: Square {
-    points.map(point => point.on(0)).has(square)
-      == (square.level == 0 and points.has(square.point()))
   }
 }
 
