@@ -56,8 +56,8 @@ pub fn Piece.cells(self) -> List<Cell> {
 fn Piece.has_cell_on(self, layer: Int) -> Bool {
   claim result == @lies_on(layer)
 
-  if layer == @pose.layer { return true }
-  @pose.layer < layer < @pose.layer + @shape.levels
+  if @shape.levels == 1 { return layer == @pose.layer }
+  @pose.layer <= layer < @pose.layer + @shape.levels
     and not @shape.points_on(layer - @pose.layer).is_empty()
 }
 

@@ -65,15 +65,15 @@ fn Grid.settled_distances(self, direction: Direction, layer: Int?) -> Map<PieceI
   }
 
   only = layer else return @free_distances(@pieces.keys(), direction)
-  pushed = @pieces_on(only)
+  (pushed, is_flat) = @pieces_on(only)
 
   // Flat pieces on one layer can only run into each other.
-  if pushed.all(id => @pieces[id].shape.levels == 1) {
+  if is_flat {
     proof flat_layer_is_self_contained(self, pushed, direction, only)
     return @free_distances(pushed, direction)
   }
 
-  // Whatever is in a pushed piece's way gives way, so it goes as far as if everything settled.
+  // A push moves whatever is ahead, so the pushed pieces go as far as if every layer settled.
   group = @within_reach(pushed, direction)
   free = @free_distances(group, direction)
   goals = free.filter((id, _) => @pieces[id].has_cell_on(only))
@@ -100,16 +100,19 @@ fn Grid.settled_distances(self, direction: Direction, layer: Int?) -> Map<PieceI
   distances
 }
 
-fn Grid.pieces_on(self, layer: Int) -> List<PieceId> {
-  claim every id: PieceId { result.has(id) == @lies_on(id, layer) }
-  claim result.all_distinct(id => id)
+// Returns the pieces that have a cell on a layer, and whether they're all flat.
+fn Grid.pieces_on(self, layer: Int) -> (List<PieceId>, Bool) {
+  claim every id: PieceId { result.0.has(id) == @lies_on(id, layer) }
+  claim result.0.all_distinct(id => id) and result.1 == @is_flat_on(layer)
 
-  var ids = List<PieceId>()
+  var ids = List<PieceId>(), is_flat = true
   for id, piece in @pieces {
-    if piece.has_cell_on(layer) { ids.push(id) }
+    if not piece.has_cell_on(layer) { continue }
+    ids.push(id)
+    if piece.shape.levels > 1 { is_flat = false }
   }
 
-  ids
+  (ids, is_flat)
 }
 
 // Returns how far each piece of a group can go, leaving out those that can't move. The group has
