@@ -52,7 +52,46 @@ fn one_long_chain() {
   if grid.at(Cell(length / 2, 0)) != :piece(ids[0]) { panic("the chain ends at the far edge") }
 }
 
+fn racks_and_pallets() {
+  var grid = Grid<Int>(side / 2, side / 2, 4), rng = random.new(1)
+  shapes = [Shape.box(2, 1, 3), Shape.parse_levels(["#.#", "###"]), Shape.rectangle(2, 2)]
+  timed("tall and flat placements tried", () => {
+    for n in 0..200_000 {
+      pose =
+        Pose(rng.below(side / 2), rng.below(side / 2), rng.below(4), Rotation.all[rng.below(4)])
+      _ = grid.place(shapes[rng.below(shapes.size)], pose, n) catch _ { continue }
+    }
+
+    200_000
+  })
+
+  timed("tall and flat pieces pushed", () => {
+    grid.ids().sum(id => (grid.push(id, :right).size catch _ { 0 }))
+  })
+
+  var whole = copy grid
+  timed("pieces settled with every layer", () => whole.settle(:down).size)
+  timed("pieces settled with one layer", () => grid.settle(:down, layer: 0).size)
+  if not grid.settle(:down, layer: 0).is_empty() { panic("a settled layer is at rest") }
+  _ = grid.settle(:down)
+  if grid.ids().any(id => grid.piece(id) != whole.piece(id)) {
+    panic("the rest settles as it would have")
+  }
+}
+
+fn one_post_and_a_chain() {
+  length = side * side / 2
+  var grid = Grid<Int>(length, 1, 2)
+  post = grid.place(Shape.box(1, 1, 2), Pose(0, 0), 0)
+  dot = Shape.parse("#")
+  for x in 1..length / 2 { _ = grid.place(dot, Pose(x, 0, 1), x) }
+  timed("pieces forced far away", () => grid.settle(:right, layer: 0).size)
+  if grid.at(Cell(length / 2, 0)) != :piece(post) { panic("the chain ends at the far edge") }
+}
+
 fn main() {
   scattered_pieces()
   one_long_chain()
+  racks_and_pallets()
+  one_post_and_a_chain()
 }
