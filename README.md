@@ -1,6 +1,6 @@
 # polygrid
 
-A Stet package for a grid whose pieces cover several cells in any shape, as in an inventory, a warehouse plan or a block puzzle. Pieces carry values, rotate, move all at once, push each other and settle. The grid can have blocked cells and several layers.
+A Stet package for a grid whose pieces cover several cells in any shape, as in an inventory, a warehouse plan or a block puzzle. Pieces carry values, rotate, move all at once, push each other and settle. The grid can have blocked cells and several layers, and a tall piece spans more than one of them.
 
 Add it to a project with `stet add PATH/TO/polygrid local/polygrid`, and write `may use Random` below its entry in package.stet. `place` needs that to make ids.
 
@@ -23,12 +23,41 @@ fn main() {
 }
 ```
 
+In this small warehouse, a table stands on layer 0 and has its top on layer 1. It's one piece, with one id and one value.
+
+```stet
+import local/polygrid { Cell, Grid, Pose, Shape }
+
+fn main() {
+  var warehouse = Grid<Text>(8, 1, layers: 2)
+  warehouse.block(Cell(6, 0))
+  table = warehouse.place(Shape.parse_levels(["#.#", "###"]), Pose(0, 0), "table")
+  crate = warehouse.place(Shape.parse("#"), Pose(1, 0), "crate")
+  hoist = warehouse.place(Shape.parse("#"), Pose(4, 0, layer: 1), "hoist")
+  // layer 1  ttt.h...
+  // layer 0  tct...#.
+
+  // The crate pushes a leg, and the whole table moves.
+  Console.print("{warehouse.push(crate, :right) == [crate, table]}")  // true
+
+  // The hoist isn't on layer 0, so it goes only as far as the table's top forces it.
+  moved = warehouse.settle(:right, layer: 0)
+  Console.print("table {moved[table]}, hoist {moved[hoist]}")  // table 2, hoist 2
+  // layer 1  ...ttth.
+  // layer 0  ...tct#.
+}
+```
+
 demo/main.stet is a longer program that draws each step.
 
 ## Using it
 x grows to the right and y grows downward, from 0. A `Cell(x, y, layer)` is one square of one layer. A `Pose(x, y, layer, rotation)` puts the top left corner of a shape's bounding box at x and y, after rotating the shape. The layer is 0 unless you give it, and the rotation is `:unturned`, `:clockwise`, `:half_turn` or `:counterclockwise`.
 
 Make a shape with `Shape.parse(picture)`, `Shape.rectangle(width, height)` or `Shape.of(points)`. In a picture, `#` is a square and a dot or a space is a gap. A shape can have holes and separate parts. `shape.rotated(rotation).points` gives the squares to draw for a preview.
+
+Those shapes are flat. Make a tall one with `Shape.parse_levels(pictures)`, `Shape.box(width, height, levels)` or `Shape.of_squares(squares)`, where each is a `Square(x, y, level)`. The pictures come first level first, and line up at their top left corners. `shape.levels` is the number of levels, `shape.points_on(level)` gives the squares on one, counting from 0, and `shape.squares()` gives them all. A tall shape's `points` are how it looks from above. A shape of one level equals the flat shape that looks the same.
+
+A pose's layer is where the first level lies, and each further level lies on the next higher numbered layer. Its x and y are the corner of the box around all the levels, and a rotation turns them together within that box. A push can pass from layer to layer through a tall piece, but a piece that's merely above or below stays.
 
 | Call | What it does |
 |-|-|
@@ -45,7 +74,7 @@ Make a shape with `Shape.parse(picture)`, `Shape.rectangle(width, height)` or `S
 | `move_all(moves)` | Makes all the moves in a Map from id to pose, or none. Pieces can trade places. |
 | `push(id, direction)` | Slides a piece one cell `:up`, `:down`, `:left` or `:right`, with all that it forces. Returns the pieces that moved. |
 | `check_moves(moves)`, `push_group(id, direction)` | Answer as `move_all` and `push` would, but move nothing. |
-| `settle(direction, layer = none)` | Slides everything as far as repeated pushes would, on one layer or all. Returns how far each piece that moved went. |
+| `settle(direction, layer = none)` | Slides everything as far as repeated pushes would, on one layer or all. For one layer, it pushes the pieces that have a cell there, and others move only as far as they're forced. Returns how far each piece that moved went. |
 | `restore(saved)` | Goes back to a copy of the grid, for an undo or a redo. |
 
 A move or a push that's prevented fails with `Stuck { piece, obstacle }`, and one with an id that finds no piece fails with `NoSuchPiece`. A call that fails leaves the grid as it was.
@@ -75,16 +104,19 @@ Since `Refused` holds the value, Stet's rules for failures apply. A function tha
 
 An id belongs to the placement that returned it. It finds its piece on that grid, in a copy made since, and after a `restore` that brings the piece back. Anywhere else it finds nothing, like a removed piece's id.
 
-Every grid numbers its pieces from 0, so two ids can both be shown as "piece 0". A hidden stamp, drawn from `Random` at each placement, tells them apart. The odds that two ids with the same number get the same stamp are 1 in 2^63 - 1, or about 1 in 9 × 10^18. So among a billion lookups by ids from elsewhere, the odds of even one mix-up are under 1 in 9 billion. One grid never uses a number twice, so chance plays no part among its own ids. `<` orders ids by number, and then by stamp, so sort ids from several grids with `sort_by(id => id.number)` to get the same order on every run.
+Every grid numbers its pieces from 0, so two ids can both be shown as "piece 0". A hidden stamp, drawn from `Random` at each placement, tells them apart. The odds that two ids with the same number get the same stamp are 1 in 2^63 - 1, or about 1 in 9 × 10^18. So among a billion lookups by ids from elsewhere, the odds of even one mix-up are under 1 in 9 billion. One grid never uses a number twice, so chance plays no part among its own ids. `<` orders ids by number, and then by stamp, so chance decides the order of two that have the same number, from different grids or copies. Sort ids from several grids with `sort_by(id => id.number)` to get the same order on every run.
 
 A grid can be copied if its values can, and a copy serves for undo or for a search. To undo, keep `saved = copy grid`, and later call `grid.restore(saved)`. `grid = saved` is safe too, but it winds back the numbering, so a new piece may be shown with the number of one that was undone.
 
-`at` takes constant time. Placing, moving and pushing take time in proportion to the cells of the pieces involved. A placement that succeeds also asks the system for its stamp, which took about 0.15 µs. `settle` moves each piece once, however far it goes. Memory grows with width × height × layers, and a grid or a rectangle that doesn't fit in memory ends the program, so limit any size that comes from outside. bench/main.stet times a grid of a million cells, where settling 96,000 pieces took about 0.4 s.
+`at` takes constant time. Placing, moving and pushing take time in proportion to the cells of the pieces involved. A placement that succeeds also asks the system for its stamp, which took about 0.15 µs. `settle` moves each piece once, however far it goes. Memory grows with width × height × layers, and a grid or a rectangle that doesn't fit in memory ends the program, so limit any size that comes from outside. bench/main.stet times a grid of a million cells, where settling 96,000 pieces took about 0.15 s. Settling one layer that has tall pieces also looks at all that they could run into, and took about 2.5 times as long as settling every layer.
 
 ## What's proved
+All of this holds for tall pieces and flat ones alike.
+
 **The grid**
 - No two pieces share a cell on the same layer, and none lies on a blocked cell or over the edge.
 - `at` names a piece for exactly the cells that the piece's `cells()` lists.
+- A tall piece is never torn apart. After any call, its cells are just those of its whole shape in its one pose.
 - A piece keeps its shape until it's removed, and its value until you change or remove it. A grid never issues an id twice, whatever stamps are drawn, and `ids()` lists the pieces in the order they were placed.
 - `place` succeeds exactly when all the shape's cells are empty, and `obstacles` lists exactly what's in the way, once each. A refused `place` changes nothing, and hands back the value unchanged, with an obstacle that's in the way. Placing or removing a piece leaves the other pieces, their values and the blocked cells alone.
 - `block` succeeds exactly when its cell is empty or blocked already, and otherwise names the edge or the piece that's there. It and `unblock` change no other cell, and no piece or value.
@@ -96,15 +128,17 @@ A grid can be copied if its values can, and a copy serves for undo or for a sear
 - A push moves exactly the pieces that it forces, by one cell each, and lists each once. Or it moves nothing, and names a forced piece that's right up against the edge or a blocked cell, along with that obstacle. The search for those pieces always ends.
 
 **Settling**
-- `settle` only slides pieces in its direction, by the distances that it reports, and only on the layer it's given.
-- No piece passes through the edge, a blocked cell or another piece, and afterward no piece on that layer can be pushed that way.
-- Pushing those pieces that way in any order, until none can be pushed, leaves each just where `settle` does.
+- `settle` only slides pieces in its direction, by the distances that it reports.
+- Settling one layer moves a piece that has no cell there only as far as it's forced: the layer's pieces couldn't go as far as they do if it went any less. If they're all flat, no other piece moves.
+- No piece passes through the edge, a blocked cell or another piece, on any layer. Afterward no piece with a cell on the settled layer can be pushed that way.
+- Pushing those pieces that way in any order, until none can be pushed, leaves every piece on every layer just where `settle` does.
 - `settle` always ends, and never panics.
 
 **Shapes**
-- A shape has at least one square, in reading order, with no repeats and no empty margin. So a pose's x and y are the least x and y of the cells that the piece covers.
-- `Shape.of` has just the squares that it was given, all shifted alike, and fails only if there are none or they're too far apart. `Shape.rectangle` has every square of its rectangle, and no others.
-- `shape.rotated(rotation).points`, drawn from a pose's x and y, are exactly the cells that the shape would cover in that pose.
+- A shape has at least one square, level by level and in reading order, with no repeats and no empty margin or empty level at either end. So a pose's x, y and layer are the least x, y and layer of the cells that the piece covers.
+- `Shape.of` and `Shape.of_squares` have just the squares that they were given, all shifted alike, and fail only if there are none or they're too far apart. `Shape.rectangle` and `Shape.box` have every square of their rectangle or box, and no others.
+- `points_on` gives just the squares on that level, and `points` has a point just where some level has a square.
+- `shape.rotated(rotation).squares()`, drawn from a pose's x, y and layer, are exactly the cells that the shape would cover in that pose.
 
 **Where the proofs stop**
 - They're for calls that return, except where the list says more, and don't cover running out of memory.
@@ -114,15 +148,16 @@ A grid can be copied if its values can, and a copy serves for undo or for a sear
 ## What's only tested or checked at run time
 These are tested by examples, and by drawn inputs:
 - That each rotation turns the way that its name says, against a slow, plain model that plays random games beside a real grid (tests/agreement.tests).
-- That `obstacles` follows the reading order of the unrotated shape, and that `place` names the first of them, against the same model.
+- That `cells()` and `obstacles` go level by level, in the reading order of the unrotated shape, and that `place` names the first of them, against the same model.
 - That each piece in a push's list comes after one that pushes it, against the same model.
 - That an id finds its own piece or nothing, among grids that are made, copied, assigned and restored at random, and that ids from two placements differ (tests/ids.tests).
 - That the stamps change no number, order or message when pieces are placed, listed, pushed and settled.
 - That no call but `restore` drops a value, whether it succeeds or is refused (tests/unique.tests).
-- That `Shape.parse` reads a picture correctly, and refuses other marks, with a message that shows the mark.
+- That `Shape.parse` and `Shape.parse_levels` read pictures correctly, and that `Shape.parse` refuses other marks, with a message that shows the mark.
 
 These are tested only by examples:
 - Which obstacle a move or a push names if there are several.
+- That a shape of one level equals the flat one, that `points_on` is in reading order, and that `Shape.parse_levels` refuses stray marks.
 - That a value is dropped once, when a `restore` replaces it, or along with the grid or the `Refused` that holds it (tests/unique.tests).
 
 None of the rules above depends on a check at run time. The times and the memory use are measured by hand with bench/main.stet.

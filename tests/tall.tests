@@ -130,6 +130,18 @@ test "a piece that's only just reached stays, and one that's stuck holds the lay
   expect layers_of(grid) == ["..p#../.q....", "..pa../.qb#.."]
 }
 
+test "the warehouse in the README" {
+  var grid = Grid<Char>(8, 1, 2)
+  grid.block(Cell(6, 0))
+  t = grid.place(table, Pose(0, 0), 't')
+  c = grid.place(crate, Pose(1, 0), 'c')
+  h = grid.place(crate, Pose(4, 0, layer: 1), 'h')
+  expect layers_of(grid) == ["tct...#.", "ttt.h..."]
+  expect grid.push(c, :right) == [c, t]
+  expect grid.settle(:right, layer: 0) == Map.of_pairs([(t, Size(2)), (c, 2), (h, 2)])
+  expect layers_of(grid) == ["...tct#.", "...ttth."]
+}
+
 // One push at a time, this would take 600 million steps.
 test "a post sweeps a long row of crates on another layer to the far edge" {
   count = 20_000
