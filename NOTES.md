@@ -14,7 +14,7 @@ None.
 8. Only two things may rest on chance: telling apart the ids of different grids or copies, and the order of two such ids that have the same number. One grid never issues an id twice, even after a `restore`, and the same calls give the same numbers, orders and messages on every run.
 
 ## Other rules that a user would notice
-- A shape's first level lies on its pose's layer, and each further level on the next higher numbered one. A level outside the grid's layers meets the edge.
+- A level outside the grid's layers meets the edge.
 - Layers affect each other only through tall pieces. A piece forces what's just ahead of any of its cells, on that cell's layer, and an obstacle on any layer stops the whole push. No push changes a layer.
 - A rotation keeps the top left corner of the box around all the levels where it is, and each level stays on its layer. A game with its own pivots works out the new pose, and moves the piece there.
 - For simultaneous moves, only the destinations count, so a piece needs no clear path.
