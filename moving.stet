@@ -256,6 +256,7 @@ pub spec fn Grid.results_from(self, before: Grid<T>, moves: Map<PieceId, Pose>) 
 pub spec fn Grid.has_contents_of(self, before: Grid<T>) -> Bool {
   @board.has_walls_of(before.board)
     and identical(@values, before.values)
+    and identical(@pinned, before.pinned)
     and @next_number == before.next_number
     and every id: PieceId { identical(@piece(id)?.shape, before.piece(id)?.shape) }
 }

@@ -6,6 +6,7 @@ must only panic explicitly
 
 part forcing
 part moving
+part pinning
 part pushing
 part settling
 part proofs/forcing
@@ -72,6 +73,7 @@ pub type Grid<T: Owned> {
   board: Board,
   pieces: Map<PieceId, Piece> = Map(),
   values: Map<PieceId, T> = Map(),
+  pinned: Set<PieceId> = Set(),
   next_number: Int = 0,
 }
   // A cell names a piece exactly when that piece covers it. Since a cell names just one, no two
@@ -84,6 +86,7 @@ pub type Grid<T: Owned> {
   }
   claim every _, piece in @pieces { @board.holds(piece.shape, piece.pose) }
   claim every id: PieceId { @values.has(id) == @pieces.has(id) }
+  claim every id in @pinned { @pieces.has(id) }
   claim every id, _ in @pieces { id.number < @next_number }
   claim every id, _ in @pieces {
     every other, _ in @pieces { id == other or id.number != other.number }
@@ -205,6 +208,7 @@ pub fn Grid.place(edit self, take shape: Shape, pose: Pose, take value: T) -> Pi
       and @piece(result) is some(piece)
       and piece.shape == old shape
       and piece.pose == pose
+      and not @is_pinned(result)
       and identical(@value(result), some(old value))
       and @is_same_except(old self, result)
   }
@@ -226,6 +230,7 @@ pub fn Grid.remove(edit self, id: PieceId) -> T? {
 
   piece = try @pieces.swap_remove(id)
   @board.fill(piece.cells(), :empty)
+  _ = @pinned.swap_remove(id)
   @values.swap_remove(id)
 }
 
@@ -292,17 +297,20 @@ pub spec fn Grid.is_in_the_way(self, obstacle: Obstacle, shape: Shape, pose: Pos
   }
 }
 
-// Whether two grids have the same pieces, in the same poses and with the same values.
+// Whether two grids have the same pieces, in the same poses and with the same values and pins.
 pub spec fn Grid.has_pieces_of(self, before: Grid<T>) -> Bool {
-  every id: PieceId {
-    identical(@piece(id), before.piece(id)) and identical(@value(id), before.value(id))
-  }
+  every id: PieceId { @agrees_on(before, id) }
 }
 
 // Whether two grids differ in at most one piece.
 pub spec fn Grid.is_same_except(self, before: Grid<T>, changed: PieceId) -> Bool {
-  @board.has_walls_of(before.board) and every id: PieceId {
-    id == changed
-      or (identical(@piece(id), before.piece(id)) and identical(@value(id), before.value(id)))
-  }
+  @board.has_walls_of(before.board)
+    and every id: PieceId { id == changed or @agrees_on(before, id) }
+}
+
+// Whether an id finds the same piece, value and pin on two grids, or nothing on both.
+pub spec fn Grid.agrees_on(self, before: Grid<T>, id: PieceId) -> Bool {
+  identical(@piece(id), before.piece(id))
+    and identical(@value(id), before.value(id))
+    and @is_pinned(id) == before.is_pinned(id)
 }

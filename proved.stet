@@ -12,6 +12,8 @@ pub type Change =
   | place(Shape, Pose, Parcel)
   | remove(PieceId)
   | relabel(PieceId, Text)
+  | pin(PieceId)
+  | unpin(PieceId)
   | block(Cell)
   | unblock(Cell)
   | move(PieceId, Pose)
@@ -63,6 +65,15 @@ pub fn make(edit grid: Grid<Parcel>, take change: Change) {
     }
   }
 
+  // A pin changes only when it's asked to, or goes with its piece.
+  claim every id: PieceId {
+    grid.is_pinned(id) == match old change {
+      :pin(chosen) if chosen == id => (old grid).piece(id) is not none
+      :unpin(chosen) | :remove(chosen) if chosen == id => false
+      else => (old grid).is_pinned(id)
+    }
+  }
+
   // An id that's used up stays so, and if its piece is gone, it stays gone.
   claim every id: PieceId {
     if (old grid).has_issued(id) { grid.has_issued(id) }
@@ -76,6 +87,8 @@ pub fn make(edit grid: Grid<Parcel>, take change: Change) {
     :place(shape, pose, parcel) => _ = grid.place(shape, pose, parcel)
     :remove(id) => _ = grid.remove(id)
     :relabel(id, label) => if edit grid.value(id) is some(parcel) { parcel.label = label }
+    :pin(id) => grid.pin(id)
+    :unpin(id) => grid.unpin(id)
     :block(cell) => grid.block(cell)
     :unblock(cell) => grid.unblock(cell)
     :move(id, pose) => grid.move(id, pose)

@@ -142,6 +142,9 @@ fn Holder.compare(edit self, issued: [PieceId]) {
 fn expect_no_piece(edit grid: Grid<Int>, id: PieceId) {
   moves = Map.of_pairs([(id, Pose(0, 0))])
   expect grid.piece(id) is none and grid.value(id) is none
+  expect grid.pin(id) fails NoSuchPiece { id }
+  expect grid.unpin(id) fails NoSuchPiece { id }
+  expect not grid.is_pinned(id)
   expect grid.remove(id) is none
   expect grid.move(id, Pose(0, 0)) fails NoSuchPiece { id }
   expect grid.rotate(id) fails NoSuchPiece { id }

@@ -121,7 +121,7 @@ fn change_at_random(edit grid: Grid<Parcel>, edit in_hand: List<Parcel>, edit rn
   }
 
   id = rng.choice(grid.ids()) else return
-  match rng.below(8) {
+  match rng.below(10) {
     0 => in_hand.push(grid.remove(id) else panic("ids() lists it"))
     1 => grid.block(Cell(x, y))
     2 => grid.unblock(Cell(x, y))
@@ -129,6 +129,8 @@ fn change_at_random(edit grid: Grid<Parcel>, edit in_hand: List<Parcel>, edit rn
     4 => grid.rotate(id)
     5 => grid.move_all(Map.of_pairs([(id, Pose(x, y))]))
     6 => _ = grid.push(id, Direction.all[rng.below(4)])
+    7 => grid.pin(id)
+    8 => grid.unpin(id)
     else => _ = grid.settle(Direction.all[rng.below(4)])
   }
 }
