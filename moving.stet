@@ -9,11 +9,15 @@ NoSuchPiece is Shown {
   fn text(self) -> Text { "{@id} isn't on the grid" }
 }
 
-// A piece would have had to move onto an obstacle.
+// A piece would have had to move onto an obstacle. A pinned piece that's pushed is its own
+// obstacle.
 pub data Stuck { piece: PieceId, obstacle: Obstacle }
 
 Stuck is Shown {
-  fn text(self) -> Text { "{@piece} can't move: {@obstacle}" }
+  fn text(self) -> Text {
+    if @obstacle == :piece(@piece) { return "{@piece} can't move: it's pinned" }
+    "{@piece} can't move: {@obstacle}"
+  }
 }
 
 // Gives a piece a new pose, which may be on another layer.

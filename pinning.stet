@@ -29,10 +29,20 @@ pub fn Grid.is_pinned(self, id: PieceId) -> Bool {
   @pinned.has(id)
 }
 
-// The claims are written in terms of this definition, which is never compiled.
+// The claims are written in terms of these definitions, which are never compiled.
 
 // Whether two grids differ at most in one piece's pin.
 pub spec fn Grid.differs_only_in_pin(self, before: Grid<T>, changed: PieceId) -> Bool {
   identical(self, Grid { ..before, pinned: @pinned })
     and every id: PieceId { id == changed or @is_pinned(id) == before.is_pinned(id) }
+}
+
+// Whether each piece that was pinned in an earlier grid is still pinned, and on the same cells.
+pub spec fn Grid.keeps_pinned_of(self, before: Grid<T>) -> Bool {
+  every id: PieceId {
+    if before.is_pinned(id) {
+      @is_pinned(id)
+        and every cell: Cell { (@at(cell) == :piece(id)) == (before.at(cell) == :piece(id)) }
+    }
+  }
 }

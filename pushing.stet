@@ -13,11 +13,12 @@ pub fn Grid.push(edit self, id: PieceId, direction: Direction) -> List<PieceId>
     }
   }
 
-  // Or else nothing moves, because one of those pieces is right up against the obstacle.
+  // Or else nothing moves, and the failure says why.
   claim if fails { identical(self, old self) }
-  claim if fails Stuck { piece, obstacle } {
-    @forces(id, direction, piece) and @is_up_against(piece, direction, obstacle)
-  }
+  claim if fails Stuck { piece, obstacle } { @stops_push(id, direction, piece, obstacle) }
+
+  // Either way, a pinned piece stays where it is.
+  claim @keeps_pinned_of(old self)
 
   claim (fails NoSuchPiece) == ((old self).piece(id) is none)
   claim succeeds == (old self).can_be_pushed(id, direction)
@@ -47,16 +48,14 @@ pub fn Grid.push_group(self, id: PieceId, direction: Direction) -> List<PieceId>
       and every other: PieceId { result.has(other) == @forces(id, direction, other) }
   }
 
-  claim if fails Stuck { piece, obstacle } {
-    @forces(id, direction, piece) and @is_up_against(piece, direction, obstacle)
-  }
-
+  claim if fails Stuck { piece, obstacle } { @stops_push(id, direction, piece, obstacle) }
   claim (fails NoSuchPiece) == (@piece(id) is none)
   claim succeeds == @can_be_pushed(id, direction)
   claim if succeeds { result[0] == id and result.all_distinct(member => member) }
   claim terminates
 
   if not @pieces.has(id) { fail NoSuchPiece { id } }
+  if @is_pinned(id) { fail Stuck { piece: id, obstacle: :piece(id) } }
   var group: List<PieceId> = [id], members = Set.of([id]), next = 0
   while next < group.size {
     decreases @pieces.size - next
@@ -64,6 +63,7 @@ pub fn Grid.push_group(self, id: PieceId, direction: Direction) -> List<PieceId>
     invariant 0 <= next <= group.size and group.has(id) and group[0] == id
     invariant every other: PieceId { members.has(other) == group.has(other) }
     invariant every member in group { @pieces.has(member) and @forces(id, direction, member) }
+    invariant every member in group { not @is_pinned(member) }
     invariant every member in group[..next] { @has_way(member, direction, group) }
 
     proof pigeonhole(group, member => member, @pieces.keys())
@@ -90,12 +90,14 @@ pub fn Grid.push_group(self, id: PieceId, direction: Direction) -> List<PieceId>
 }
 
 // Returns the piece that's just ahead of each of a piece's cells, where that's a different one.
-// Fails if the edge or a blocked cell is.
+// Fails if the edge, a blocked cell or a pinned piece is.
 fn Grid.pieces_ahead(self, id: PieceId, direction: Direction) -> List<PieceId> fails Stuck {
   proved require @pieces.has(id)
   claim if succeeds { @has_way(id, direction, result) }
   claim if succeeds {
-    every other in result { @is_up_against_piece(id, direction, other) }
+    every other in result {
+      @is_up_against_piece(id, direction, other) and not @is_pinned(other)
+    }
   }
 
   claim if fails Stuck { piece, obstacle } {
@@ -109,7 +111,9 @@ fn Grid.pieces_ahead(self, id: PieceId, direction: Direction) -> List<PieceId> f
 
     obstacle = @obstacle_at(cell.step(direction)) else continue
     :piece(other) = obstacle else fail Stuck { piece: id, obstacle }
-    if other != id { ahead.push(other) }
+    if other == id { continue }
+    if @is_pinned(other) { fail Stuck { piece: id, obstacle } }
+    ahead.push(other)
   }
 
   ahead
@@ -125,7 +129,7 @@ pub spec fn Grid.forces(self, pushed: PieceId, direction: Direction, other: Piec
   }
 }
 
-// Whether a piece is in some group that has nothing just ahead of it but empty cells.
+// Whether a piece is in some group that has no pins, and nothing just ahead of it but empty cells.
 pub spec fn Grid.can_be_pushed(self, id: PieceId, direction: Direction) -> Bool {
   any group: List<PieceId> { group.has(id) and @can_slide(group, direction) }
 }
@@ -141,7 +145,22 @@ pub spec fn Grid.is_closed(self, group: [PieceId], direction: Direction) -> Bool
   }
 }
 
-// Whether the edge, or that blocked cell, is just ahead of one of a piece's cells.
+// Whether a push is stopped by that piece and obstacle. A pinned piece that's pushed is both.
+// Otherwise the push forces the piece, which isn't pinned, and is right up against the obstacle.
+pub spec fn Grid.stops_push(
+  self,
+  pushed: PieceId,
+  direction: Direction,
+  piece: PieceId,
+  obstacle: Obstacle,
+) -> Bool {
+  if @is_pinned(pushed) { return piece == pushed and obstacle == :piece(pushed) }
+  @forces(pushed, direction, piece)
+    and not @is_pinned(piece)
+    and @is_up_against(piece, direction, obstacle)
+}
+
+// Whether the edge, that blocked cell or that pinned piece is just ahead of one of a piece's cells.
 pub spec fn Grid.is_up_against(
   self,
   id: PieceId,
@@ -152,7 +171,7 @@ pub spec fn Grid.is_up_against(
     @at(cell) == :piece(id) and match obstacle {
       :edge => @at(cell.step(direction)) == :outside
       :blocked(wall) => cell.step(direction) == wall and @at(wall) == :blocked
-      :piece(_) => false
+      :piece(other) => @at(cell.step(direction)) == :piece(other) and @is_pinned(other)
     }
   }
 }
@@ -175,7 +194,9 @@ spec fn Grid.is_passable(self, cell: Cell, id: PieceId, group: [PieceId]) -> Boo
 }
 
 spec fn Grid.can_slide(self, group: [PieceId], direction: Direction) -> Bool {
-  every member in group { @pieces.has(member) and @has_way(member, direction, group) }
+  every member in group {
+    @pieces.has(member) and not @is_pinned(member) and @has_way(member, direction, group)
+  }
 }
 
 // Whether a piece is that far from where it was in an earlier grid, or is in neither.

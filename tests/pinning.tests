@@ -1,9 +1,26 @@
 // Pieces that are pinned, so that they can't be pushed.
 
-import polygrid { Cell, Grid, NoSuchPiece, Pose, Shape }
+import polygrid { Cell, Direction, Grid, NoSuchPiece, PieceId, Pose, Shape, Stuck }
 import ./pictures { grid_of, id_of, rows_of }
 
 const crate: Shape = Shape.parse("#")
+const post: Shape = Shape.box(1, 1, 2)
+
+// Tries a push that has to be refused, just as push_group says, and has to move nothing.
+fn refusal(edit grid: Grid<Char>, id: PieceId, direction: Direction) -> Stuck {
+  before = copy grid
+  _ = grid.push(id, direction) catch Stuck(stuck) {
+    expect grid.push_group(id, direction) fails Stuck {
+      piece: stuck.piece,
+      obstacle: stuck.obstacle,
+    }
+
+    for other in before.ids() { expect grid.piece(other) == before.piece(other) }
+    return stuck
+  }
+
+  panic("{id} was pushed")
+}
 
 test "pinning and unpinning change one pin and nothing else, however often they're done" {
   var grid = grid_of(["ab#c"])
@@ -54,4 +71,78 @@ test "a pin on one grid says nothing of another grid's piece with the same numbe
   expect chest.unpin(a) fails NoSuchPiece { id: a }
   expect bag.pin(c) fails NoSuchPiece { id: c }
   expect chest.is_pinned(c) and not chest.is_pinned(a) and not bag.is_pinned(a)
+}
+
+test "a push stops at a pinned piece, until it's unpinned" {
+  var grid = grid_of(["a.p.."])
+  (a, p) = (id_of(grid, 'a'), id_of(grid, 'p'))
+  expect not grid.is_pinned(a) and not grid.is_pinned(p)
+  grid.pin(p)
+  expect grid.push(a, :right) == [a]
+  stuck = refusal(edit grid, a, :right)
+  expect "{stuck}" == "piece 0 can't move: piece 1 is in the way" and rows_of(grid) == [".ap.."]
+  grid.unpin(p)
+  expect grid.push(a, :right) == [a, p] and rows_of(grid) == ["..ap."]
+}
+
+test "a pinned piece that's pushed is its own obstacle, whatever is ahead" {
+  var grid = grid_of([each(".p.", "#p#", ".pa", ".pq")])
+  p = id_of(grid, 'p')
+  grid.pin(p)
+  if grid.at(Cell(2, 0)) is :piece(q) and grid.value(q) == 'q' { grid.pin(q) }
+  stuck = refusal(edit grid, p, each(Direction.all))
+  expect stuck == Stuck { piece: p, obstacle: :piece(p) }
+  expect "{stuck}" == "piece 0 can't move: it's pinned"
+}
+
+test "a pinned piece stops a push that reaches its layer through a tall piece" {
+  var grid = Grid<Char>(5, 1, 2)
+  a = grid.place(crate, Pose(0, 0, 0), 'a')
+  t = grid.place(post, Pose(1, 0, 0), 't')
+  p = grid.place(crate, Pose(2, 0, 1), 'p')
+  grid.pin(p)
+  expect refusal(edit grid, a, :right) == Stuck { piece: t, obstacle: :piece(p) }
+  expect refusal(edit grid, t, :left) == Stuck { piece: a, obstacle: :edge }
+}
+
+test "pinned pieces behind, beside and above don't hold a piece back" {
+  var grid = Grid<Char>(4, 2, 2)
+  a = grid.place(crate, Pose(1, 0, 0), 'a')
+  for pose in [Pose(0, 0, 0), Pose(1, 1, 0), Pose(1, 0, 1)] {
+    grid.pin(grid.place(crate, pose, 'p'))
+  }
+
+  expect grid.push(a, :right) == [a]
+  expect rows_of(grid, 0) == ["p.a.", ".p.."] and rows_of(grid, 1) == [".p..", "...."]
+}
+
+test "of a pinned piece and a blocked cell, a push names the first that it reaches" {
+  (rows, expected) = each(
+    (["ap.", "a#."], "piece 1 is in the way"),
+    (["a#.", "ap."], "cell (1, 0) is blocked on layer 0"),
+    (["ab#", "ap."], "piece 2 is in the way"),
+    (["abp", "a#."], "cell (1, 1) is blocked on layer 0"),
+  )
+
+  var grid = grid_of([rows[0], rows[1]])
+  grid.pin(id_of(grid, 'p'))
+  expect "{refusal(edit grid, id_of(grid, 'a'), :right)}" == "piece 0 can't move: {expected}"
+}
+
+test "a copy has its own pins, and going back to it brings them back" {
+  var grid = grid_of(["a.."])
+  a = id_of(grid, 'a')
+  grid.pin(a)
+  grid.pin(a)
+  saved = copy grid
+  grid.unpin(a)
+  expect not grid.is_pinned(a) and saved.is_pinned(a)
+  expect grid.push(a, :right) == [a]
+  unpinned = copy grid
+
+  grid.restore(saved)
+  expect rows_of(grid) == ["a.."] and grid.is_pinned(a)
+  expect refusal(edit grid, a, :right) == Stuck { piece: a, obstacle: :piece(a) }
+  grid.restore(unpinned)
+  expect rows_of(grid) == [".a."] and not grid.is_pinned(a)
 }
