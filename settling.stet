@@ -4,15 +4,16 @@ part of polygrid
 
 // Moves the pieces to where they'd end up if each were pushed until none could be. Returns how far
 // they went, leaving out those that stayed. If a layer is given, only the pieces that have a cell
-// on it are pushed, and others move only as far as they're forced.
+// on it are pushed, and others move only as far as they're forced. Pinned pieces stay.
 pub fn Grid.settle(edit self, direction: Direction, layer: Int? = none) -> Map<PieceId, Size> {
   // Each piece slides just as far as the result says, and nothing else changes.
   claim @has_contents_of(old self)
   claim every id: PieceId { @has_slid(old self, id, direction, result.get(id) else 0) }
 
-  // No piece passes through anything.
+  // No piece passes through anything, and a pinned one stays where it is.
   claim every id, distance in result { distance > 0 and (old self).piece(id) is not none }
   claim (old self).has_clear_run(direction, result)
+  claim @keeps_pinned_of(old self)
 
   // A piece with no cell on that layer moves only as far as it's forced, which takes a tall piece.
   claim (old self).are_forced(result, direction, layer)
@@ -169,11 +170,14 @@ fn Grid.measure(self, id: PieceId, direction: Direction, edit limits: Limits) {
     if limits.restrict(other) { other == id or (old limits).restrict(other) }
   }
 
+  // A pinned piece is held as if it were right up against a wall.
+  if @is_pinned(id) { limits.add(Slide { piece: id, distance: 0 }, none) }
+  spec before = limits
   cells = @pieces[id].cells()
   for at, cell in cells {
     invariant every plan: Plan {
       limits.allow(plan)
-        == ((old limits).allow(plan) and every done in cells[..at] {
+        == (before.allow(plan) and every done in cells[..at] {
           @stays_behind(done, @stop_ahead(done, direction), plan, direction)
         })
     }
@@ -248,9 +252,10 @@ pub spec fn Grid.keeps_up(
 }
 
 // Whether the pieces can slide that far without passing through anything. Each of their cells has
-// to end up behind all that was ahead of it: the edge, the blocked cells and the pieces.
+// to end up behind all that was ahead of it: the edge, the blocked cells and the pieces. A pinned
+// piece can't slide at all.
 pub spec fn Grid.has_clear_run(self, direction: Direction, distances: Map<PieceId, Size>) -> Bool {
-  every from: Cell {
+  (every id in @pinned { (distances.get(id) else 0) == 0 }) and every from: Cell {
     every to: Cell {
       if @at(from) is :piece(id) and to.is_ahead_of(from, direction) {
         end = from.along(direction) + (distances.get(id) else 0)
@@ -303,9 +308,10 @@ spec fn Grid.fits(self, plan: Plan, direction: Direction, group: [PieceId]) -> B
   every id in group { @stops_in_time(id, plan, direction) }
 }
 
-// Whether each of a piece's cells stays behind the first thing that's ahead of it.
+// Whether each of a piece's cells stays behind the first thing that's ahead of it, and the piece
+// goes no further if it's pinned.
 spec fn Grid.stops_in_time(self, id: PieceId, plan: Plan, direction: Direction) -> Bool {
-  every cell: Cell {
+  (if @is_pinned(id) { plan.distance(id) <= 0 }) and every cell: Cell {
     if @at(cell) == :piece(id) {
       @stays_behind(cell, @stop_ahead(cell, direction), plan, direction)
     }

@@ -146,3 +146,41 @@ test "a copy has its own pins, and going back to it brings them back" {
   grid.restore(unpinned)
   expect rows_of(grid) == [".a."] and not grid.is_pinned(a)
 }
+
+test "settling leaves a pinned piece in the air, and others land on it" {
+  var grid = grid_of([
+    "aa.",
+    "..b",
+    ".pp",
+    "c..",
+    "...",
+  ])
+
+  (a, c) = (id_of(grid, 'a'), id_of(grid, 'c'))
+  grid.pin(id_of(grid, 'p'))
+  expect grid.settle(:down, layer: each(none, some(0))) == Map.of_pairs([(a, Size(1)), (c, 1)])
+  expect rows_of(grid) == [
+    "...",
+    "aab",
+    ".pp",
+    "...",
+    "c..",
+  ]
+}
+
+test "settling one layer stops at a pinned piece on another, even through a piece that's forced" {
+  var grid = Grid<Char>(7, 1, 2)
+  t = grid.place(post, Pose(0, 0, 0), 't')
+  c = grid.place(crate, Pose(2, 0, 1), 'c')
+  grid.pin(grid.place(crate, Pose(4, 0, 1), 'p'))
+  expect grid.settle(:right, layer: 0) == Map.of_pairs([(t, Size(2)), (c, 1)])
+  expect rows_of(grid, 0) == ["..t...."] and rows_of(grid, 1) == ["..tcp.."]
+}
+
+test "a pinned tall piece forces nothing when its layer settles" {
+  var grid = Grid<Char>(4, 1, 2)
+  grid.pin(grid.place(post, Pose(0, 0, 0), 'p'))
+  _ = grid.place(crate, Pose(1, 0, 1), 'c')
+  expect grid.settle(:right, layer: 0).is_empty()
+  expect rows_of(grid, 0) == ["p..."] and rows_of(grid, 1) == ["pc.."]
+}
