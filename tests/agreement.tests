@@ -15,6 +15,7 @@ type Game {
   model: Model,
   rng: random.Rng,
   max_levels: Int,
+  has_pins: Bool,
   issued: List<PieceId> = [],
   history: List<(Grid<Int>, Model)> = [],
 }
@@ -23,12 +24,18 @@ test "a grid agrees with the plain model" (seed: u64) { play(seed, layers: 2, ma
 
 test "so does one with tall pieces" (seed: u64) { play(seed, layers: 4, max_levels: 3) }
 
-fn play(seed: u64, layers: Int, max_levels: Int) {
+test "so does one with pins" (seed: u64) {
+  max_levels = each(1, 3)
+  play(seed, layers: max_levels + 1, max_levels, has_pins: true)
+}
+
+fn play(seed: u64, layers: Int, max_levels: Int, has_pins: Bool = false) {
   var game = Game {
     grid: Grid(width, height, layers),
     model: Model { width, height, layers },
     rng: random.new(seed),
     max_levels,
+    has_pins,
   }
 
   // Most placements are refused, so it takes a run of them to get a crowded grid.
@@ -43,6 +50,7 @@ fn play(seed: u64, layers: Int, max_levels: Int) {
 fn Game.step(edit self) {
   id = @rng.choice(@issued) else return @place()
   direction = Direction.all[@rng.below(4)]
+  if @has_pins and @rng.below(3) == 0 { return @set_pin(id, is_pinned: @rng.below(3) > 0) }
   match @rng.below(17) {
     0..=2 => @place()
     3 => @remove(id)
@@ -65,7 +73,11 @@ fn Game.compare(self) {
   }
 
   expect @grid.ids() == @model.pieces.map(piece => piece.id)
-  for id in @issued { expect @grid.value(id) == @model.find(id)?.value }
+  for id in @issued {
+    expect @grid.value(id) == @model.find(id)?.value
+    expect @grid.is_pinned(id) == @model.is_pinned(id)
+  }
+
   for expected in @model.pieces {
     piece = @grid.piece(expected.id) else panic("{expected.id} is missing")
     expect piece.pose == expected.pose
@@ -110,6 +122,16 @@ fn Game.place(edit self) {
 fn Game.remove(edit self, id: PieceId) {
   expect @grid.remove(id) == @model.find(id)?.value
   @model.pieces.retain(piece => piece.id != id)
+}
+
+fn Game.set_pin(edit self, id: PieceId, is_pinned: Bool) {
+  var after = copy @model
+  if edit after.find(id) is some(piece) { piece.is_pinned = is_pinned }
+  @attempt(after, Set.of([id]), (edit grid) => if is_pinned {
+    grid.pin(id)
+  } else {
+    grid.unpin(id)
+  })
 }
 
 // Returns to any earlier turn, even one that was undone, so this is a redo as well as an undo.
@@ -159,6 +181,11 @@ fn Game.move_several(edit self) {
 }
 
 fn Game.push(edit self, id: PieceId, direction: Direction) {
+  if @model.is_pinned(id) {
+    expect @grid.push(id, direction) fails Stuck { piece: id, obstacle: :piece(id) }
+    return
+  }
+
   var after = copy @model
   forced = if after.find(id) is none { Set.of([id]) } else { after.shove(id, direction) }
   before = copy @model

@@ -3,7 +3,13 @@
 
 import polygrid { Cell, Direction, Obstacle, Occupant, PieceId, Pose, Rotation, Square }
 
-pub data ModelPiece { id: PieceId, squares: List<Square>, pose: Pose, value: Int }
+pub data ModelPiece {
+  id: PieceId,
+  squares: List<Square>,
+  pose: Pose,
+  value: Int,
+  is_pinned: Bool = false,
+}
 
 pub data Model {
   width: Int,
@@ -41,6 +47,8 @@ pub table quarter_turns(rotation: Rotation) -> Int {
 pub fn Model.find(self, id: PieceId) -> edit ModelPiece? {
   @pieces.first_where(piece => piece.id == id)
 }
+
+pub fn Model.is_pinned(self, id: PieceId) -> Bool { @find(id)?.is_pinned == true }
 
 pub fn Model.at(self, cell: Cell) -> Occupant {
   if not (0 <= cell.x < @width and 0 <= cell.y < @height and 0 <= cell.layer < @layers) {
@@ -100,8 +108,8 @@ pub fn Model.runs_into(self, id: PieceId, other: PieceId, direction: Direction) 
   after.collisions(id).has(:piece(other))
 }
 
-// Slides a piece, and then any piece that gets run into, until no two overlap. Returns the pieces
-// that slid, which may now be on a wall or over the edge.
+// Slides a piece, and then any piece that gets run into and isn't pinned. Returns the pieces that
+// slid, which may now be on a wall, on a pinned piece or over the edge.
 pub fn Model.shove(edit self, id: PieceId, direction: Direction) -> Set<PieceId> {
   var moved = Set<PieceId>(), next = some(id)
   while next is some(member) {
@@ -109,6 +117,7 @@ pub fn Model.shove(edit self, id: PieceId, direction: Direction) -> Set<PieceId>
     moved.add(member)
     next = @pieces.first_where(other => {
       not moved.has(other.id)
+        and not other.is_pinned
         and @collisions(other.id).any(hit => hit is :piece(by) and moved.has(by))
     })?.id
   }
@@ -128,6 +137,7 @@ pub fn Model.settle(edit self, direction: Direction, layer: Int?) -> Map<PieceId
   while is_moving {
     is_moving = false
     for id in ids {
+      if @is_pinned(id) { continue }
       var after = copy self
       moved = after.shove(id, direction)
       if not after.is_legal() { continue }

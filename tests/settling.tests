@@ -1,4 +1,4 @@
-import polygrid { Cell, Direction, Grid, PieceId, Pose, Rotation, Shape, Square }
+import polygrid { Cell, Direction, Grid, PieceId, Pose, Rotation, Shape, Square, Stuck }
 import random
 import ./pictures { grid_of, id_of, rows_of }
 
@@ -96,7 +96,8 @@ test "a long chain with gaps in it closes up at the far edge" {
 test "settling agrees with pushes on wide, tall and crowded grids" (seed: u64) {
   var rng = random.new(seed)
   (width, height) = [(60, 3), (3, 60), (20, 20)][rng.below(3)]
-  start = scattered(width, height, max_levels: each(1, 2, 3), edit rng)
+  var start = scattered(width, height, max_levels: each(1, 2, 3), edit rng)
+  if each(false, true) { pin_some(edit start, edit rng) }
   direction = Direction.all[rng.below(4)]
   for layer in [none, some(rng.below(start.layers()))] {
     var grid = copy start, pushed = copy start
@@ -106,14 +107,54 @@ test "settling agrees with pushes on wide, tall and crowded grids" (seed: u64) {
   }
 }
 
-// Each run draws new stamps for its ids.
-test "the same calls give the same numbers, orders and messages" (seed: u64) {
-  max_levels = each(1, 3)
-  expect transcript(seed, max_levels) == transcript(seed, max_levels)
+// This also checks which of several obstacles is named.
+test "to the other pieces, a pinned one is just like blocked cells" (seed: u64) {
+  var rng = random.new(seed), grid = scattered(12, 12, max_levels: each(1, 3), edit rng)
+  pin_some(edit grid, edit rng)
+  var walled = with_walls_for_pins(grid)
+  for id in walled.ids() {
+    direction = Direction.all[rng.below(4)]
+    expected = ("{walled.push(id, direction)}") catch Stuck(stuck) {
+      if stuck.obstacle is :blocked(cell) and grid.at(cell) is :piece(pinned) {
+        "{Stuck { ..stuck, obstacle: :piece(pinned) }}"
+      } else {
+        "{stuck}"
+      }
+    }
+
+    expect (("{grid.push(id, direction)}") catch Stuck(stuck) { "{stuck}" }) == expected
+  }
+
+  expect grid.settle(:left, layer: 0) == walled.settle(:left, layer: 0)
+  expect grid.settle(:down) == walled.settle(:down)
 }
 
-fn transcript(seed: u64, max_levels: Int) -> List<Text> {
+fn pin_some(edit grid: Grid<Int>, edit rng: random.Rng) {
+  for id in grid.ids() {
+    if rng.below(6) == 0 { grid.pin(id) }
+  }
+}
+
+fn with_walls_for_pins(grid: Grid<Int>) -> Grid<Int> {
+  var walled = copy grid
+  for id in grid.ids().filter(id => grid.is_pinned(id)) {
+    _ = walled.remove(id)
+    cells = grid.piece(id)?.cells() else panic("ids() lists it")
+    for cell in cells { walled.block(cell) }
+  }
+
+  walled
+}
+
+// Each run draws new stamps for its ids.
+test "the same calls give the same numbers, orders and messages" (seed: u64) {
+  (max_levels, has_pins) = (each(1, 3), each(false, true))
+  expect transcript(seed, max_levels, has_pins) == transcript(seed, max_levels, has_pins)
+}
+
+fn transcript(seed: u64, max_levels: Int, has_pins: Bool) -> List<Text> {
   var rng = random.new(seed), grid = scattered(12, 12, max_levels, edit rng), lines = List<Text>()
+  if has_pins { pin_some(edit grid, edit rng) }
   for id in grid.ids() {
     lines.push(("{grid.push(id, Direction.all[rng.below(4)])}") catch failure { "{failure}" })
   }
