@@ -89,9 +89,38 @@ fn one_post_and_a_chain() {
   if grid.at(Cell(length / 2, 0)) != :piece(post) { panic("the chain ends at the far edge") }
 }
 
+fn bolted_racks() {
+  var grid = Grid<Int>(side / 2, side, 2)
+  (post, dot) = (Shape.box(1, 1, 2), Shape.parse("#"))
+  var racks = List<PieceId>(), crates = List<PieceId>()
+  for y in 0..side {
+    for x in 0..side / 2 by 4 {
+      crates.push(grid.place(dot, Pose(x, y), 0))
+      racks.push(grid.place(post, Pose(x + 3, y), 1))
+    }
+  }
+
+  timed("pieces pinned", () => {
+    for id in racks { grid.pin(id) }
+    racks.size
+  })
+
+  timed("pieces settled against pins", () => grid.settle(:right, layer: 0).size)
+  timed("pushes refused by pins", () => {
+    refused = crates.count(id => (grid.push(id, :right).size catch _ { 0 }) == 0)
+    if refused != crates.size { panic("each crate is up against a rack") }
+    refused
+  })
+
+  if racks.any(id => grid.piece(id) is some(rack) and rack.pose.x % 4 != 3) {
+    panic("a pinned rack stays")
+  }
+}
+
 fn main() {
   scattered_pieces()
   one_long_chain()
   racks_and_pallets()
   one_post_and_a_chain()
+  bolted_racks()
 }
