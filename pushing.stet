@@ -54,6 +54,7 @@ pub fn Grid.push_group(self, id: PieceId, direction: Direction) -> List<PieceId>
   claim if succeeds { result[0] == id and result.all_distinct(member => member) }
   claim terminates
 
+  proof stopped_push_has_no_group(self, id, direction)
   if not @pieces.has(id) { fail NoSuchPiece { id } }
   if @is_pinned(id) { fail Stuck { piece: id, obstacle: :piece(id) } }
   var group: List<PieceId> = [id], members = Set.of([id]), next = 0

@@ -2,6 +2,19 @@
 
 part of polygrid
 
+// A group that can slide has all that a push forces, so no such group has a piece that's stopped.
+proof fn stopped_push_has_no_group<T: Owned>(grid: Grid<T>, id: PieceId, direction: Direction) {
+  claim every piece: PieceId {
+    every obstacle: Obstacle {
+      if grid.stops_push(id, direction, piece, obstacle) { not grid.can_be_pushed(id, direction) }
+    }
+  }
+
+  prove every group: List<PieceId> {
+    if grid.can_slide(group, direction) { grid.is_closed(group, direction) }
+  }
+}
+
 // A group that can slide lands on nothing, so a push needn't check its moves.
 proof fn group_has_room<T: Owned>(
   grid: Grid<T>,
