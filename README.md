@@ -1,6 +1,6 @@
 # polygrid
 
-A Stet package for a grid whose pieces cover several cells in any shape, as in an inventory, a warehouse plan or a block puzzle. Pieces carry values, rotate, move all at once, push each other and settle. The grid can have blocked cells and several layers, and a tall piece spans more than one of them.
+A Stet package for a grid whose pieces cover several cells in any shape, as in an inventory, a warehouse plan or a block puzzle. Pieces carry values, rotate, move all at once, push each other and settle, and can be pinned in place. The grid can have blocked cells and several layers, and a tall piece spans more than one of them.
 
 Add it to a project with `stet add PATH/TO/polygrid local/polygrid`, and write `may use Random` below its entry in package.stet. `place` needs that to make ids.
 
@@ -73,13 +73,39 @@ A pose's layer is where the first level lies, and each further level lies on the
 | `move(id, pose)`, `rotate(id, turn = :clockwise)` | Lifts a piece, and puts it down in a new pose. |
 | `move_all(moves)` | Makes all the moves in a Map from id to pose, or none. Pieces can trade places. |
 | `push(id, direction)` | Slides a piece one cell `:up`, `:down`, `:left` or `:right`, with all that it forces. Returns the pieces that moved. |
+| `pin(id)`, `unpin(id)`, `is_pinned(id)` | Keeps a piece from being pushed, lets it be again, or says whether it's pinned. |
 | `check_moves(moves)`, `push_group(id, direction)` | Answer as `move_all` and `push` would, but move nothing. |
 | `settle(direction, layer = none)` | Slides everything as far as repeated pushes would, on one layer or all. For one layer, it pushes the pieces that have a cell there, and others move only as far as they're forced. Returns how far each piece that moved went. |
 | `restore(saved)` | Goes back to a copy of the grid, for an undo or a redo. |
 
-A move or a push that's prevented fails with `Stuck { piece, obstacle }`, and one with an id that finds no piece fails with `NoSuchPiece`. A call that fails leaves the grid as it was.
+A move or a push that's prevented fails with `Stuck { piece, obstacle }`, and one with an id that finds no piece fails with `NoSuchPiece`, as `pin` and `unpin` do. A call that fails leaves the grid as it was.
 
-This takes an item from one grid to another, and puts it back if it's refused. It works for a value that can't be copied. The item has a new id either way, since it's placed anew.
+Pin a piece that's bolted down. No push moves it, directly or through others, and so `settle` doesn't either. You can still move, rotate or remove it, and it stays pinned when it's moved or rotated. A new piece isn't pinned. A copy of the grid has its own pins, which `restore` brings back.
+
+```stet
+import local/polygrid { Grid, Pose, Shape, Stuck }
+
+fn main() {
+  var floor = Grid<Text>(5, 1)
+  crate = floor.place(Shape.parse("#"), Pose(0, 0), "crate")
+  rack = floor.place(Shape.parse("##"), Pose(1, 0), "rack")
+  floor.pin(rack)
+
+  _ = floor.push(crate, :right) catch Stuck(stuck) {
+    Console.print("{stuck}")  // piece 0 can't move: piece 1 is in the way
+  }
+
+  // A pinned piece that's pushed is named both as the piece and as the obstacle.
+  _ = floor.push(rack, :right) catch Stuck(stuck) {
+    Console.print("{stuck}")  // piece 1 can't move: it's pinned
+  }
+
+  floor.unpin(rack)
+  Console.print("{floor.push(crate, :right).size} pieces moved")  // 2 pieces moved
+}
+```
+
+This takes an item from one grid to another, and puts it back if it's refused. It works for a value that can't be copied. The item has a new id and no pin either way, since it's placed anew.
 
 ```stet
 import local/polygrid { Grid, PieceId, Pose, Refused }
@@ -120,12 +146,17 @@ All of this holds for tall pieces and flat ones alike.
 - A piece keeps its shape until it's removed, and its value until you change or remove it. A grid never issues an id twice, whatever stamps are drawn, and `ids()` lists the pieces in the order they were placed.
 - `place` succeeds exactly when all the shape's cells are empty, and `obstacles` lists exactly what's in the way, once each. A refused `place` changes nothing, and hands back the value unchanged, with an obstacle that's in the way. Placing or removing a piece leaves the other pieces, their values and the blocked cells alone.
 - `block` succeeds exactly when its cell is empty or blocked already, and otherwise names the edge or the piece that's there. It and `unblock` change no other cell, and no piece or value.
-- `restore` gives a grid the saved one's cells, pieces and values. The id of a piece that it takes away finds nothing, unless a later `restore` brings it back.
+- `restore` gives a grid the saved one's cells, pieces, values and pins. The id of a piece that it takes away finds nothing, unless a later `restore` brings it back.
 
 **Moves and pushes**
 - `move_all` succeeds exactly when its pieces exist and the result would be legal. Then it makes those moves and no other change. Otherwise it changes nothing, and the obstacle that it names is really in the way.
 - The same goes for `move` and `rotate`, which succeed exactly when the piece would cover only empty cells and its own. `rotate` adds its turn to the pose's rotation, and keeps the rest of the pose.
-- A push moves exactly the pieces that it forces, by one cell each, and lists each once. Or it moves nothing, and names a forced piece that's right up against the edge or a blocked cell, along with that obstacle. The search for those pieces always ends.
+- A push moves exactly the pieces that it forces, by one cell each, and lists each once. Or it moves nothing. Then if the pushed piece is pinned, it names that as both the piece and the obstacle. Otherwise it names a forced piece that isn't pinned, and is right up against the edge, a blocked cell or a pinned piece, along with that obstacle. The search for those pieces always ends.
+
+**Pins**
+- No push or settling moves a pinned piece, directly or through others.
+- `pin` and `unpin` succeed exactly when the id finds a piece. They set or clear that piece's pin, and change nothing else.
+- A new piece isn't pinned, and nor is an id that finds no piece. Only `pin`, `unpin`, `restore` and removing the piece change its pin.
 
 **Settling**
 - `settle` only slides pieces in its direction, by the distances that it reports.
@@ -149,6 +180,7 @@ All of this holds for tall pieces and flat ones alike.
 These are tested by examples, and by drawn inputs:
 - That each rotation turns the way that its name says, against a slow, plain model that plays random games beside a real grid (tests/agreement.tests).
 - That `cells()` and `obstacles` go level by level, in the reading order of the unrotated shape, and that `place` names the first of them, against the same model.
+- That to the other pieces, a pinned one is just like blocked cells, even in which of several obstacles a push names (tests/settling.tests).
 - That each piece in a push's list comes after one that pushes it, against the same model.
 - That an id finds its own piece or nothing, among grids that are made, copied, assigned and restored at random, and that ids from two placements differ (tests/ids.tests).
 - That the stamps change no number, order or message when pieces are placed, listed, pushed and settled.
@@ -157,6 +189,7 @@ These are tested by examples, and by drawn inputs:
 
 These are tested only by examples:
 - Which obstacle a move or a push names if there are several.
+- The wording of a push's refusal, and that `push_group` names the same obstacle as `push`.
 - That a shape of one level equals the flat one, that `points_on` is in reading order, and that `Shape.parse_levels` refuses stray marks.
 - That a value is dropped once, when a `restore` replaces it, or along with the grid or the `Refused` that holds it (tests/unique.tests).
 
