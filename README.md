@@ -143,7 +143,8 @@ All of this holds for tall pieces and flat ones alike.
 - No two pieces share a cell on the same layer, and none lies on a blocked cell or over the edge.
 - `at` names a piece for exactly the cells that the piece's `cells()` lists.
 - A tall piece is never torn apart. After any call, its cells are just those of its whole shape in its one pose.
-- A piece keeps its shape until it's removed, and its value until you change or remove it. A grid never issues an id twice, whatever stamps are drawn, and `ids()` lists the pieces in the order they were placed.
+- Apart from a `restore`, a piece keeps its shape until it's removed, and its value until you change or remove it.
+- A grid never issues an id twice, and `ids()` lists the pieces in the order they were placed.
 - `place` succeeds exactly when all the shape's cells are empty, and `obstacles` lists exactly what's in the way, once each. A refused `place` changes nothing, and hands back the value unchanged, with an obstacle that's in the way. Placing or removing a piece leaves the other pieces, their values and the blocked cells alone.
 - `block` succeeds exactly when its cell is empty or blocked already, and otherwise names the edge or the piece that's there. It and `unblock` change no other cell, and no piece or value.
 - `restore` gives a grid the saved one's cells, pieces, values and pins. The id of a piece that it takes away finds nothing, unless a later `restore` brings it back.
@@ -151,7 +152,9 @@ All of this holds for tall pieces and flat ones alike.
 **Moves and pushes**
 - `move_all` succeeds exactly when its pieces exist and the result would be legal. Then it makes those moves and no other change. Otherwise it changes nothing, and the obstacle that it names is really in the way.
 - The same goes for `move` and `rotate`, which succeed exactly when the piece would cover only empty cells and its own. `rotate` adds its turn to the pose's rotation, and keeps the rest of the pose.
-- A push moves exactly the pieces that it forces, by one cell each, and lists each once. Or it moves nothing. Then if the pushed piece is pinned, it names that as both the piece and the obstacle. Otherwise it names a forced piece that isn't pinned, and is right up against the edge, a blocked cell or a pinned piece, along with that obstacle. The search for those pieces always ends.
+- A push forces the pushed piece, and any piece that's just ahead of a forced one. The search for those pieces always ends.
+- A push succeeds exactly when its piece exists, and no forced piece is pinned or right up against the edge or a blocked cell. Then it moves just the forced pieces, by one cell each, and lists each once. Otherwise it moves nothing.
+- A pinned piece that's pushed is named both as stuck and as the obstacle. Any other `Stuck` from a push names a forced piece that isn't pinned, and the edge, blocked cell or pinned piece that it's right up against. Only tests show that it won't name a piece on the far side of a pinned one.
 
 **Pins**
 - No push or settling moves a pinned piece, directly or through others.
@@ -160,19 +163,20 @@ All of this holds for tall pieces and flat ones alike.
 
 **Settling**
 - `settle` only slides pieces in its direction, by the distances that it reports.
-- Settling one layer moves a piece that has no cell there only as far as it's forced: the layer's pieces couldn't go as far as they do if it went any less. If they're all flat, no other piece moves.
-- No piece passes through the edge, a blocked cell or another piece, on any layer. Afterward no piece with a cell on the settled layer can be pushed that way.
-- Pushing those pieces that way in any order, until none can be pushed, leaves every piece on every layer just where `settle` does.
+- When one layer settles, a piece with no cell there moves no further than it must to make way for the layer's pieces. If those are all flat, it doesn't move.
+- No piece passes through the edge, a blocked cell or another piece, on any layer. Afterward no piece with a cell on a settled layer can be pushed that way.
+- `settle` leaves every piece just where pushes would, if you pushed the pieces on the settled layers in any order until none could move.
 - `settle` always ends, and never panics.
 
 **Shapes**
-- A shape has at least one square, level by level and in reading order, with no repeats and no empty margin or empty level at either end. So a pose's x, y and layer are the least x, y and layer of the cells that the piece covers.
+- A shape has at least one square. Its squares come level by level, in reading order, with no repeats. It has no empty margin, and no empty level at either end. So a pose's x, y and layer are the least x, y and layer of the cells that the piece covers.
 - `Shape.of` and `Shape.of_squares` have just the squares that they were given, all shifted alike, and fail only if there are none or they're too far apart. `Shape.rectangle` and `Shape.box` have every square of their rectangle or box, and no others.
 - `points_on` gives just the squares on that level, and `points` has a point just where some level has a square.
 - `shape.rotated(rotation).squares()`, drawn from a pose's x, y and layer, are exactly the cells that the shape would cover in that pose.
 
 **Where the proofs stop**
-- They're for calls that return, except where the list says more, and don't cover running out of memory.
+- Except where the list says so, they don't show that a call ends, or that it never panics. None covers running out of memory.
+- The rules about ids are proved for one grid, including across a `restore`. Telling apart the ids of different grids or copies, or those from before and after `grid = saved`, rests on the random stamp, and is only tested.
 - Generic code is proved for particular types. Each call that changes a grid is proved for a value that owns memory and can't be copied (proved.stet). Making a grid, `ids()` and the comparison of `settle` with pushes are proved for Int values.
 - The claims define the cells that a shape covers by the same formulas as the code, so that `:clockwise` really turns clockwise is only tested.
 
