@@ -1,5 +1,27 @@
 # Reviews
 
+## 2027-01-09, second review, at f7bcff7
+No new bug. It looked where the first review, below, didn't.
+
+### Still open: a program that moves, pushes or settles a piece can't be released
+The first review's program still fails `stet release` with the same five errors. So does a caller's library: `stet release FILE --lib wasm`, on one that moves, pushes and settles, fails with 11 errors in the package. A program that makes shapes in every way, and places, looks up, blocks, pins, removes and restores, is released.
+
+### For the owner to decide
+- **A seeded `Random` can make two grids' ids equal.** Place an axe in a bag, and a rope in a chest, each under its own `with Random = FakeRandom.new()`. The two ids are equal, and `chest.remove(axe)` returns the rope. A program's own seeded provider gives equal ids too, as it might in a game that builds its levels from one seed. With one provider for both grids, the ids differ. README.md says that the stamp comes from `Random`, but gives the odds of a mix-up as 1 in 2^63 - 1, with no condition. Should it warn of this?
+- **A grid, a shape or an id can't be saved as it is.** The compiler refuses JSON for a record that holds an id, so no data is at risk, and poses, cells and points do encode. A caller has to place the pieces anew on loading, and gets new ids. SPEC.md doesn't ask for saving, and README.md doesn't mention it.
+- **Settling a very deep grid layer by layer is slower than settling it at once.** With 1,000 layers and 512,000 crates, it took 6.8 s against 1.0 s. With 10 or 100 layers, the two were about the same.
+
+### What was tried
+All from separate projects that had added the package.
+- Puzzles with known answers. A search of Klotski by `copy`, `push_group` and `push` found 25,955 positions, and a shortest solution of 116 steps. The twelve pentominoes filled 20 by 3 in 8 ways, counting reflections.
+- Other targets. Those puzzles and 120,000 random calls gave the same answers, messages and orders in development, optimized, JavaScript, WebAssembly and Python builds, and on a second run. The calls mixed ids among three grids that were assigned and restored from each other, and used coordinates past 2^32 and 2^53. Lookups by cell and by piece agreed after each call, and valgrind reported no error.
+- Seventeen types of value, including optionals that are none, an empty record, a 4 KB array and the package's own types. Each came back intact from a refusal, a removal and a `restore`. The compiler refuses a `must finish` value.
+- A shape and a value that are read from the grid they're placed in, shapes as keys, and 20 tasks that share one grid. A caller can't forge an id, or edit a shape or a piece's pose, and can prove a claim of its own about pins.
+- A `move_all` that has both an obstacle and a removed piece's id. It fails for whichever comes first in the Map.
+- Times. Ten million removals and placements didn't slow a grid, and nor did having held a million pieces. Values of 8 MB made pushes and settling no slower. Two interlocked checkerboards of half a million cells each were pushed in 0.05 s, and settled in 0.3 s.
+
+Using the package in a web page wasn't tried.
+
 ## 2027-01-09, at 8525c30
 One bug. No wrong answer was found.
 
