@@ -1,0 +1,27 @@
+#!/bin/sh
+# Releases programs and a library that have added the package. The package's own checks and release
+# can all pass while these fail.
+
+. test/callers/helpers.sh
+
+# Each of README.md's examples goes in a file that's named for the line that it starts on.
+awk -v folder="$work" '
+  /^```stet/ { file = folder "/readme-" NR ".stet"; next }
+  /^```/ { file = "" }
+  file != "" { print > file }
+' README.md
+
+new_project app tool
+check "a program that pushes a crate" prints_its_comments "$callers/push.stet"
+check "a program that moves parcels" prints_its_comments "$callers/parcels.stet"
+programs=$(grep -l '^fn main' "$work"/readme-*.stet)
+for program in $programs; do
+  check "the program in ${program##*/}" prints_its_comments "$program"
+done
+
+new_project fall package
+cp "$callers/fall.stet" .
+check "a library for Stet" stet release
+check "a library for WebAssembly" stet release fall.stet --lib wasm -o dist/wasm
+
+finish
