@@ -19,6 +19,14 @@ for program in $programs; do
   check "the program in ${program##*/}" prints_its_comments "$program"
 done
 
+# A call that's added to the package has to be added to every_call.stet too.
+calls=$(sed -n 's/^pub fn [A-Za-z]*\.\([a-z_]*\).*/\1/p' "$package"/*.stet | grep -vx new)
+for call in $calls; do
+  check "that every_call.stet calls $call" grep -qF ".$call(" "$callers/every_call.stet"
+done
+
+check "every call with every value" prints_the_same_when_released "$callers/every_call.stet"
+
 new_project fall package
 cp "$callers/fall.stet" .
 check "a library for Stet" stet release

@@ -37,3 +37,8 @@ prints_its_comments() {
   sed -n 's|^ *Console\.print(.*)  // ||p' "$1" > "$work/expected"
   release_and_run "$1" && diff "$work/expected" "$work/printed"
 }
+
+# Releases a program, which has to print just what it does when it's run without a release.
+prints_the_same_when_released() {
+  release_and_run "$1" && stet run > "$work/expected" && diff "$work/expected" "$work/printed"
+}
