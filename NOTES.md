@@ -14,6 +14,7 @@ None.
 8. Only two things may rest on chance: telling apart the ids of different grids or copies, and the order of two such ids that have the same number. One grid never issues an id twice, even after a `restore`, and the same calls give the same numbers, orders and messages on every run.
 9. No push moves a pinned piece, directly or through others. By rule 5, no settling does either.
 10. Pinning or unpinning changes nothing but that piece's pin.
+11. A program or a library that uses the package as README.md says can be released, with any calls and any value that can be placed, and it gives the same answers when it is.
 
 ## Other rules that a user would notice
 - A level outside the grid's layers meets the edge.

@@ -196,5 +196,6 @@ These are tested only by examples:
 - The wording of a push's refusal, and that `push_group` names the same obstacle as `push`.
 - That a shape of one level equals the flat one, that `points_on` is in reading order, and that `Shape.parse_levels` refuses stray marks.
 - That a value is dropped once, when a `restore` replaces it, or along with the grid or the `Refused` that holds it (tests/unique.tests).
+- That a program or a library that adds the package can be released, and that the program then gives the same answers. test/callers.sh releases the programs on this page, and one that makes every call with many kinds of value. slow/callers.sh, which is run by hand, tries each call and each kind of value alone.
 
 None of the rules above depends on a check at run time. The times and the memory use are measured by hand with bench/main.stet.

@@ -124,7 +124,7 @@ fn Grid.limit_shortfall(self, id: PieceId, direction: Direction, goal: Size, edi
     }
   }
 
-  limits.add(Slide { piece: id, distance: horizon - goal }, none)
+  limits.add(Slide { piece: id, distance: shortfall_of(goal) }, none)
   spec before = limits
   gaps = @gaps_ahead(id, direction)
   for at, gap in gaps {
@@ -137,6 +137,13 @@ fn Grid.limit_shortfall(self, id: PieceId, direction: Direction, goal: Size, edi
   }
 }
 
+// How far a goal falls short of the horizon. This isn't generic, for the same reason as piece_in.
+fn shortfall_of(goal: Size) -> Size {
+  proved require goal <= horizon
+
+  horizon - goal
+}
+
 // Returns the other piece that each of a piece's cells would run into, if any, and how soon.
 fn Grid.gaps_ahead(self, id: PieceId, direction: Direction) -> List<Slide> {
   proved require @pieces.has(id)
@@ -144,7 +151,7 @@ fn Grid.gaps_ahead(self, id: PieceId, direction: Direction) -> List<Slide> {
   claim every gap in result { @pieces.has(gap.piece) and gap.distance <= horizon }
 
   var gaps = List<Slide>()
-  cells = @pieces[id].cells()
+  cells = piece_in(@pieces, id).cells()
   for at, cell in cells {
     invariant every gap: Slide {
       gaps.has(gap)

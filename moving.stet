@@ -119,7 +119,7 @@ fn Grid.check_apart(self, moves: Map<PieceId, Pose>) fails Stuck {
       }
     }
 
-    cells = @pieces[id].shape.cells(to)
+    cells = piece_in(@pieces, id).shape.cells(to)
     for cell in cells {
       if taken.get(cell) is some(other) { fail Stuck { piece: id, obstacle: :piece(other) } }
     }
@@ -155,7 +155,7 @@ fn Grid.apply(edit self, moves: Map<PieceId, Pose>) {
       @board.at(cell) == if is_lifted { Occupant.empty } else { was }
     }
 
-    @board.fill(@pieces[id].cells(), :empty)
+    @board.fill(piece_in(@pieces, id).cells(), :empty)
   }
 
   for id, pose in moves {
@@ -174,8 +174,8 @@ fn Grid.apply(edit self, moves: Map<PieceId, Pose>) {
       }
     }
 
-    @pieces[id].pose = pose
-    @board.fill(@pieces[id].cells(), :piece(id))
+    set_pose(edit @pieces, id, pose)
+    @board.fill(piece_in(@pieces, id).cells(), :piece(id))
   }
 }
 

@@ -31,7 +31,7 @@ pub fn Grid.push(edit self, id: PieceId, direction: Direction) -> List<PieceId>
     invariant every other: PieceId { moves.has(other) == group[..at].has(other) }
     invariant every other, to in moves { is_slid(to, @pieces[other].pose, direction, 1) }
 
-    moves[member] = @pieces[member].pose.slid(direction, 1)
+    moves[member] = piece_in(@pieces, member).pose.slid(direction, 1)
   }
 
   proof group_has_room(self, group, direction, moves)
@@ -106,7 +106,7 @@ fn Grid.pieces_ahead(self, id: PieceId, direction: Direction) -> List<PieceId> f
   }
 
   var ahead = List<PieceId>()
-  cells = @pieces[id].cells()
+  cells = piece_in(@pieces, id).cells()
   for at, cell in cells {
     invariant every done in cells[..at] { @is_passable(done.step(direction), id, ahead) }
 

@@ -29,6 +29,9 @@ pub fn Grid.settle(edit self, direction: Direction, layer: Int? = none) -> Map<P
   distances = @settled_distances(direction, layer)
   @slide(direction, distances)
   proof comes_to_rest(old self, self, direction, layer, distances)
+
+  // This step spares the prover a long search.
+  prove every id in @pinned { identical(@piece(id), (old self).piece(id)) }
   distances
 }
 
@@ -48,7 +51,7 @@ fn Grid.slide(edit self, direction: Direction, distances: Map<PieceId, Size>) {
     }
 
     proof pose_is_inside(self, id)
-    moves[id] = @pieces[id].pose.slid(direction, distance)
+    moves[id] = piece_in(@pieces, id).pose.slid(direction, distance)
   }
 
   proof run_has_room(self, direction, distances, moves)
@@ -77,7 +80,7 @@ fn Grid.settled_distances(self, direction: Direction, layer: Int?) -> Map<PieceI
   // A push moves whatever is ahead, so the pushed pieces go as far as if every layer settled.
   group = @within_reach(pushed, direction)
   free = @free_distances(group, direction)
-  goals = free.filter((id, _) => @pieces[id].has_cell_on(only))
+  goals = free.filter((id, _) => piece_in(@pieces, id).has_cell_on(only))
   prove every id: PieceId {
     goals.get(id) == if @lies_on(id, layer) { free.get(id) } else { none }
   }
@@ -173,7 +176,7 @@ fn Grid.measure(self, id: PieceId, direction: Direction, edit limits: Limits) {
   // A pinned piece is held as if it were right up against a wall.
   if @is_pinned(id) { limits.add(Slide { piece: id, distance: 0 }, none) }
   spec before = limits
-  cells = @pieces[id].cells()
+  cells = piece_in(@pieces, id).cells()
   for at, cell in cells {
     invariant every plan: Plan {
       limits.allow(plan)
