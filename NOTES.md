@@ -10,8 +10,8 @@ None.
 4. A placement or a move is refused only if something is really in the way, and a refused call changes nothing. A refused placement hands the caller's value back, unchanged. Simultaneous moves all happen, or none does.
 5. Settling ends where repeated pushes would, with nothing left that can be pushed that way. Settling one layer pushes the pieces that have a cell on it, and moves any other piece only as far as it's forced.
 6. A piece keeps its shape and its value until it's removed. A tall piece is never torn apart: all its levels move together, or none does.
-7. An id belongs to the placement that returned it. On any grid it finds that piece or nothing, and ids from two placements are never equal. The piece is still found in a copy made since, and after a `restore` that brings it back. Every call treats an id that finds nothing as it treats a removed piece's.
-8. Only two things may rest on chance: telling apart the ids of different grids or copies, and the order of two such ids that have the same number. One grid never issues an id twice, even after a `restore`, and the same calls give the same numbers, orders and messages on every run.
+7. An id belongs to the placement that returned it. On any grid it finds that piece or nothing, and ids from two placements are never equal, within the limit in rule 8. The piece is still found in a copy made since, and after a `restore` that brings it back. Every call treats an id that finds nothing as it treats a removed piece's.
+8. Only two things may rest on chance: telling apart the ids of different grids or copies, and the order of two such ids that have the same number. Such ids are told apart only while the source of chance doesn't repeat itself, as it does if it's started twice from one seed. One grid never issues an id twice, whatever the source does and even after a `restore`, and the same calls give the same numbers, orders and messages on every run.
 9. No push moves a pinned piece, directly or through others. By rule 5, no settling does either.
 10. Pinning or unpinning changes nothing but that piece's pin.
 11. A program or a library that uses the package as README.md says can be released, with any calls and any value that can be placed, and it gives the same answers when it is.

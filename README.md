@@ -128,11 +128,34 @@ fn store(edit bag: Grid<Item>, id: PieceId, edit chest: Grid<Item>, to: Pose) ->
 
 Since `Refused` holds the value, Stet's rules for failures apply. A function that places values of two types has to catch the refusals of one, and a `sealed` value can't be placed.
 
-An id belongs to the placement that returned it. It finds its piece on that grid, in a copy made since, and after a `restore` that brings the piece back. Anywhere else it finds nothing, like a removed piece's id.
+An id belongs to the placement that returned it. It finds its piece on that grid, in a copy made since, and after a `restore` that brings the piece back. Anywhere else it finds nothing, like a removed piece's id, so long as `Random` doesn't repeat itself.
 
-Every grid numbers its pieces from 0, so two ids can both be shown as "piece 0". A hidden stamp, drawn from `Random` at each placement, tells them apart. The odds that two ids with the same number get the same stamp are 1 in 2^63 - 1, or about 1 in 9 × 10^18. So among a billion lookups by ids from elsewhere, the odds of even one mix-up are under 1 in 9 billion. One grid never uses a number twice, so chance plays no part among its own ids. `<` orders ids by number, and then by stamp, so chance decides the order of two that have the same number, from different grids or copies. Sort ids from several grids with `sort_by(id => id.number)` to get the same order on every run.
+Every grid numbers its pieces from 0, so two ids can both be shown as "piece 0". A hidden stamp, drawn from `Random` at each placement, tells them apart. With the system's `Random`, the odds that two ids with the same number get the same stamp are 1 in 2^63 - 1, or about 1 in 9 × 10^18. So among a billion lookups by ids from elsewhere, the odds of even one mix-up are under 1 in 9 billion. `<` orders ids by number, and then by stamp, so chance decides the order of two that have the same number, from different grids or copies. Sort ids from several grids with `sort_by(id => id.number)` to get the same order on every run.
 
-A grid can be copied if its values can, and a copy serves for undo or for a search. To undo, keep `saved = copy grid`, and later call `grid.restore(saved)`. `grid = saved` is safe too, but it winds back the numbering, so a new piece may be shown with the number of one that was undone.
+**Ids from different grids or copies are told apart only while the source of chance doesn't repeat itself.** If you provide your own `Random`, and start it from the same seed for two grids, they get equal ids, and one's id finds or removes the other's piece. One grid's own ids differ whatever the source does, since it never uses a number twice.
+
+So to build levels from a seed, draw the layout from a generator of your own, and leave `Random` to the system.
+
+```stet
+import local/polygrid { Grid, Pose, Shape }
+import random
+
+// The seed decides the layout, and has no part in the ids.
+fn build_level(seed: Int) -> Grid<Text> {
+  var rng = random.new(seed), level = Grid<Text>(3, 1)
+  _ = level.place(Shape.parse("#"), Pose(rng.below(level.width()), 0), "crate")
+  level
+}
+
+fn main() {
+  (first, second) = (build_level(42), build_level(42))
+  (crate, twin) = (first.ids()[0], second.ids()[0])
+  Console.print("{first.piece(crate) == second.piece(twin)}")  // true
+  Console.print("{first.piece(twin) is none and second.piece(crate) is none}")  // true
+}
+```
+
+A grid can be copied if its values can, and a copy serves for undo or for a search. To undo, keep `saved = copy grid`, and later call `grid.restore(saved)`. `grid = saved` is safe too, but it winds back the numbering, so a new piece may be shown with the number of one that was undone. Only the stamp then tells their ids apart, so use `restore` if your undo also winds back a `Random` of your own.
 
 `at` takes constant time. Placing, moving and pushing take time in proportion to the cells of the pieces involved. A placement that succeeds also asks the system for its stamp, which took about 0.15 µs. `settle` moves each piece once, however far it goes. Memory grows with width × height × layers, and a grid or a rectangle that doesn't fit in memory ends the program, so limit any size that comes from outside. bench/main.stet times a grid of a million cells, where settling 96,000 pieces took about 0.15 s. Settling one layer that has tall pieces also looks at all that they could run into, and took about 2.5 times as long as settling every layer.
 
@@ -176,7 +199,7 @@ All of this holds for tall pieces and flat ones alike.
 
 **Where the proofs stop**
 - Except where the list says so, they don't show that a call ends, or that it never panics. None covers running out of memory.
-- The rules about ids are proved for one grid, including across a `restore`. Telling apart the ids of different grids or copies, or those from before and after `grid = saved`, rests on the random stamp, and is only tested.
+- The rules about ids are proved for one grid, including across a `restore`. Telling apart the ids of different grids or copies, or those from before and after `grid = saved`, rests on the random stamp, and is only tested. So does telling a grid's ids from those that a `restore` brings in from pieces that were placed on another grid or copy.
 - Generic code is proved for particular types. Each call that changes a grid is proved for a value that owns memory and can't be copied (proved.stet). Making a grid, `ids()` and the comparison of `settle` with pushes are proved for Int values.
 - The claims define the cells that a shape covers by the same formulas as the code, so that `:clockwise` really turns clockwise is only tested.
 
@@ -186,7 +209,7 @@ These are tested by examples, and by drawn inputs:
 - That `cells()` and `obstacles` go level by level, in the reading order of the unrotated shape, and that `place` names the first of them, against the same model.
 - That to the other pieces, a pinned one is just like blocked cells, even in which of several obstacles a push names (tests/settling.tests).
 - That each piece in a push's list comes after one that pushes it, against the same model.
-- That an id finds its own piece or nothing, among grids that are made, copied, assigned and restored at random, and that ids from two placements differ (tests/ids.tests).
+- That an id finds its own piece or nothing, among grids that are made, copied, assigned and restored at random, and that ids from two placements differ, while `Random` doesn't repeat itself (tests/ids.tests).
 - That the stamps change no number, order or message when pieces are placed, listed, pushed and settled.
 - That no call but `restore` drops a value, whether it succeeds or is refused (tests/unique.tests).
 - That `Shape.parse` and `Shape.parse_levels` read pictures correctly, and that `Shape.parse` refuses other marks, with a message that shows the mark.

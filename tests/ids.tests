@@ -1,5 +1,6 @@
 // An id belongs to the placement that returned it. On any grid, it finds that piece or nothing.
 
+import clock { FakeRandom }
 import polygrid { Cell, Grid, NoSuchPiece, PieceId, Pose, Shape }
 import random
 
@@ -76,6 +77,34 @@ test "one grid never issues an id twice, whatever is drawn" with Random = StuckR
   grid.restore(saved)
   shield = put(edit grid, 0, "shield")
   expect grid.value(removed) is none and grid.value(undone) is none and grid.ids() == [shield]
+}
+
+test "one grid's ids differ even if the source of chance starts afresh for each" (seed: u64) {
+  var grid = Grid<Text>(3, 1)
+  first = with Random = FakeRandom { seed } { put(edit grid, 0, "crate") }
+  expect grid.remove(first) == "crate"
+  second = with Random = FakeRandom { seed } { put(edit grid, 0, "crate") }
+  expect grid.piece(first) is none and grid.ids() == [second]
+}
+
+// This fills a grid in the way that README.md shows.
+fn seeded_level(seed: u64) -> Grid<Text> {
+  var rng = random.new(seed), level = Grid<Text>(3, 1)
+  for name in ["axe", "rope", "crate"] {
+    _ = put(edit level, rng.below(3), name) catch _ { continue }
+  }
+
+  level
+}
+
+test "two levels from one seed have the same layout, and share no id" (seed: u64) {
+  (first, second) = (seeded_level(seed), seeded_level(seed))
+  expect first.count() > 0 and first.count() == second.count()
+  for at, id in first.ids() {
+    twin = second.ids()[at]
+    expect first.piece(id) == second.piece(twin) and first.value(id) == second.value(twin)
+    expect first.piece(twin) is none and second.piece(id) is none
+  }
 }
 
 // Grids that are made, copied and restored at random. A placement is known by its position in
