@@ -1,7 +1,7 @@
 #!/bin/sh
 # More releases of callers, which take too long for test/callers.sh. Run it in the package's folder.
 
-. test/callers/helpers.sh
+. tests/callers/helpers.sh
 
 every_call=$callers/every_call.stet
 new_project app tool

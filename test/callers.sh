@@ -2,7 +2,7 @@
 # Releases programs and a library that have added the package. The package's own checks and release
 # can all pass while these fail.
 
-. test/callers/helpers.sh
+. tests/callers/helpers.sh
 
 # Each of README.md's examples goes in a file that's named for the line that it starts on.
 awk -v folder="$work" '

@@ -2,7 +2,7 @@
 
 set -eu
 package=$PWD
-callers=$package/test/callers
+callers=$package/tests/callers
 work=$(mktemp -d)
 trap 'rm -rf "$work"' EXIT
 failures=0
