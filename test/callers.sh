@@ -1,6 +1,6 @@
 #!/bin/sh
-# Releases programs and a library that have added the package. The package's own checks and release
-# can all pass while these fail.
+# Releases programs and a library that have added the package, and tries README.md's examples there.
+# The package's own checks and release can all pass while these fail.
 
 . tests/callers/helpers.sh
 
@@ -26,6 +26,10 @@ for call in $calls; do
 done
 
 check "every call with every value" prints_the_same_when_released "$callers/every_call.stet"
+
+cp "$(grep -l '^fn store' "$work"/readme-*.stet)" src/transfer.stet
+cp "$callers/transfer.tests" src
+check "README.md's transfer" stet test src/transfer.stet --thorough
 
 new_project fall package
 cp "$callers/fall.stet" .
