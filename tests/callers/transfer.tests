@@ -1,6 +1,7 @@
 // Tests of `store`, which test/callers.sh takes from README.md.
 
-import local/polygrid { Shape, Stuck }
+import local/polygrid { Piece, Rotation, Shape, Stuck }
+import random
 import system { FakeStdout }
 
 with Console = FakeStdout.new()
@@ -31,4 +32,55 @@ test "a pinned axe that's stored isn't pinned in the chest" {
   some(:stored(stored)) = store(edit bag, axe, edit chest, Pose(0, 0)) else panic("it's empty")
   expect chest.value(stored)?.name == "axe" and not chest.is_pinned(stored)
   expect bag.count() == 0
+}
+
+// All that a caller can learn about an item, apart from its id.
+data Sighting { name: Text, piece: Piece, is_pinned: Bool }
+
+fn sighting(grid: Grid<Item>, id: PieceId) -> Sighting {
+  piece = grid.piece(id) else panic("{id} isn't on the grid")
+  name = grid.value(id)?.name else panic("{id} has no value")
+  Sighting { name, piece, is_pinned: grid.is_pinned(id) }
+}
+
+fn contents(grid: Grid<Item>) -> List<Sighting> {
+  grid.ids().map(id => sighting(grid, id)).sorted_by(seen => seen.name)
+}
+
+fn any_pose(edit rng: random.Rng) -> Pose {
+  Pose(rng.below(3), rng.below(3), rng.below(2), Rotation.all[rng.below(4)])
+}
+
+fn filled_grid(label: Str, edit rng: random.Rng) -> Grid<Item> {
+  var grid = Grid<Item>(4, 4, layers: 2)
+  for n in 0..5 {
+    shape = Shape.box(1 + rng.below(2), 1, 1 + rng.below(2))
+    id = grid.place(shape, any_pose(edit rng), Item { name: "{label} {n}" }) catch _ { continue }
+    if rng.below(2) == 0 { grid.pin(id) }
+  }
+
+  grid
+}
+
+test "a refused transfer changes only an id, and a stored item is a new piece" (seed: u64) {
+  var rng = random.new(seed)
+  var bag = filled_grid("bag", edit rng), chest = filled_grid("chest", edit rng)
+  for id in bag.ids() {
+    (in_bag, in_chest, item) = (contents(bag), contents(chest), sighting(bag, id))
+    to = any_pose(edit rng)
+    fits = chest.obstacles(item.piece.shape, to).is_empty()
+    match store(edit bag, id, edit chest, to) else panic("it's in the bag") {
+      :put_back(back) => {
+        expect not fits and sighting(bag, back) == item
+        expect contents(bag) == in_bag and contents(chest) == in_chest
+      }
+      :stored(stored) => {
+        seen = sighting(chest, stored)
+        expect fits and seen.name == item.name and not seen.is_pinned
+        expect seen.piece.shape == item.piece.shape and seen.piece.pose == to
+        expect contents(bag) == in_bag.filter(other => other != item)
+        expect contents(chest).filter(other => other != seen) == in_chest
+      }
+    }
+  }
 }
