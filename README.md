@@ -105,7 +105,7 @@ fn main() {
 }
 ```
 
-This takes an item from one grid to another, and puts it back if it's refused. It works for a value that can't be copied. The item has a new id and no pin either way, since it's placed anew.
+This takes an item from one grid to another, and puts it back if it's refused. It works for a value that can't be copied. The item has a new id either way, since it's placed anew. If it's put back, it's pinned just if it was. If it's stored, it isn't pinned.
 
 ```stet
 import local/polygrid { Grid, PieceId, Pose, Refused }
@@ -116,10 +116,13 @@ type Transfer = stored(PieceId) | put_back(PieceId)
 
 fn store(edit bag: Grid<Item>, id: PieceId, edit chest: Grid<Item>, to: Pose) -> Transfer? {
   piece = copy (try bag.piece(id))
+  was_pinned = bag.is_pinned(id)
   item = try bag.remove(id)
   stored = chest.place(piece.shape, to, item) catch Refused(refused) {
     Console.print("{refused}")  // piece 0 is in the way
-    return :put_back(bag.place(piece.shape, piece.pose, refused.value))
+    back = bag.place(piece.shape, piece.pose, refused.value)
+    if was_pinned { bag.pin(back) }
+    return :put_back(back)
   }
 
   :stored(stored)
@@ -212,6 +215,7 @@ These are tested by examples, and by drawn inputs:
 - That an id finds its own piece or nothing, among grids that are made, copied, assigned and restored at random, and that ids from two placements differ, while `Random` doesn't repeat itself (tests/ids.tests).
 - That the stamps change no number, order or message when pieces are placed, listed, pushed and settled.
 - That no call but `restore` drops a value, whether it succeeds or is refused (tests/unique.tests).
+- That when this page's `store` is refused, it changes nothing but the item's id (tests/callers/transfer.tests).
 - That `Shape.parse` and `Shape.parse_levels` read pictures correctly, and that `Shape.parse` refuses other marks, with a message that shows the mark.
 
 These are tested only by examples:
