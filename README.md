@@ -171,6 +171,7 @@ All of this holds for tall pieces and flat ones alike.
 - A tall piece is never torn apart. After any call, its cells are just those of its whole shape in its one pose.
 - Apart from a `restore`, a piece keeps its shape until it's removed, and its value until you change or remove it.
 - A grid never issues an id twice, and `ids()` lists the pieces in the order they were placed.
+- Each id's stamp is a fresh draw from 2^63 - 1 numbers. How evenly they fall is up to `Random`.
 - `place` succeeds exactly when all the shape's cells are empty, and `obstacles` lists exactly what's in the way, once each. A refused `place` changes nothing, and hands back the value unchanged, with an obstacle that's in the way. Placing or removing a piece leaves the other pieces, their values and the blocked cells alone.
 - `block` succeeds exactly when its cell is empty or blocked already, and otherwise names the edge or the piece that's there. It and `unblock` change no other cell, and no piece or value.
 - `restore` gives a grid the saved one's cells, pieces, values and pins. The id of a piece that it takes away finds nothing, unless a later `restore` brings it back.
@@ -213,6 +214,7 @@ These are tested by examples, and by drawn inputs:
 - That to the other pieces, a pinned one is just like blocked cells, even in which of several obstacles a push names (tests/settling.tests).
 - That each piece in a push's list comes after one that pushes it, against the same model.
 - That an id finds its own piece or nothing, among grids that are made, copied, assigned and restored at random, and that ids from two placements differ, while `Random` doesn't repeat itself (tests/ids.tests).
+- That the stamps use all 63 bits (board.tests), and that 400,000 new grids get different first ids from the system's `Random` (test/callers.sh).
 - That the stamps change no number, order or message when pieces are placed, listed, pushed and settled.
 - That no call but `restore` drops a value, whether it succeeds or is refused (tests/unique.tests).
 - That when this page's `store` is refused, it changes nothing but the item's id (tests/callers/transfer.tests).

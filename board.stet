@@ -21,6 +21,11 @@ PieceId is Shown {
 // Each id draws its own stamp, since a copy of a grid would share one that was drawn for the grid.
 // Random.below is faster, but it often repeats itself in a caller's tests with generated inputs.
 internal fn PieceId.new(number: Int) -> PieceId {
+  // The stamp is a fresh draw from 2^63 - 1 numbers, which is what README.md's odds rest on.
+  claim any random_id(limit) returned stamp {
+    limit == 9_223_372_036_854_775_807 and result.stamp == stamp
+  }
+
   PieceId { number, stamp: random_id(Int.max_value()) }
 }
 

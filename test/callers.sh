@@ -14,6 +14,7 @@ awk -v folder="$work" '
 new_project app tool
 check "a program that pushes a crate" prints_its_comments "$callers/push.stet"
 check "a program that moves parcels" prints_its_comments "$callers/parcels.stet"
+check "the first ids of 400,000 grids" prints_its_comments "$callers/first_ids.stet"
 programs=$(grep -l '^fn main' "$work"/readme-*.stet)
 for program in $programs; do
   check "the program in ${program##*/}" prints_its_comments "$program"
