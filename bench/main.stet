@@ -117,10 +117,32 @@ fn bolted_racks() {
   }
 }
 
+// Each call for one layer looks through the pieces of all the others.
+fn deep_shelves() {
+  var grid = Grid<Int>(32, 32, 1000)
+  dot = Shape.parse("#")
+  for layer in 0..grid.layers() {
+    for y in 0..16 {
+      for x in 0..32 { _ = grid.place(dot, Pose(x, y, layer), 0) }
+    }
+  }
+
+  var whole = copy grid
+  timed("pieces settled on 1,000 layers at once", () => whole.settle(:down).size)
+  timed("pieces settled on 1,000 layers in turn", () => {
+    var moved = 0
+    for layer in 0..grid.layers() { moved += grid.settle(:down, layer).size }
+    moved
+  })
+
+  if grid.ids().any(id => grid.piece(id) != whole.piece(id)) { panic("both ways end alike") }
+}
+
 fn main() {
   scattered_pieces()
   one_long_chain()
   racks_and_pallets()
   one_post_and_a_chain()
   bolted_racks()
+  deep_shelves()
 }
