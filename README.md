@@ -160,6 +160,8 @@ fn main() {
 
 A grid can be copied if its values can, and a copy serves for undo or for a search. To undo, keep `saved = copy grid`, and later call `grid.restore(saved)`. `grid = saved` is safe too, but it winds back the numbering, so a new piece may be shown with the number of one that was undone. Only the stamp then tells their ids apart, so use `restore` if your undo also winds back a `Random` of your own.
 
+The package sets no limit on a grid's size beyond what memory can hold, and saving a grid is your job: keep its size, its blocked cells and each piece's squares, pose, value and pin, and place the pieces anew when you load it, which gives them new ids.
+
 `at` takes constant time. Placing, moving and pushing take time in proportion to the cells of the pieces involved. A placement that succeeds also asks the system for its stamp, which took about 0.15 µs. `settle` moves each piece once, however far it goes. Memory grows with width × height × layers, and a grid or a rectangle that doesn't fit in memory ends the program, so limit any size that comes from outside. bench/main.stet times a grid of a million cells, where settling 96,000 pieces took about 0.15 s.
 
 The time to settle one layer depends on the number of pieces in the whole grid, since it looks through them all to find that layer's. It also depends on the cells of those that it finds, and on the gaps ahead of them. So to settle every layer, make one call with no layer. With 512,000 pieces on 1,000 layers, that took about 0.3 s, and a call for each layer took about 3 s in all. Settling one layer that has tall pieces also looks at all that they could run into, and took about 2.5 times as long as settling every layer.
