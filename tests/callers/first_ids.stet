@@ -1,4 +1,4 @@
-// Draws the first id of many grids from the system's Random. Two are equal in about one run in 10^8.
+// Draws many grids' first ids from the system's Random. Two are equal in about one run in 10^8.
 
 import local/polygrid { Grid, PieceId, Pose, Shape }
 
@@ -9,6 +9,6 @@ fn main() {
     ids.add(grid.place(Shape.parse("#"), Pose(0, 0), 7))
   }
 
-  Console.print("{ids.size} different ids")  // 400000 different ids
+  Console.print("{ids.size} different ids")              // 400000 different ids
   Console.print("{ids.all(id => "{id}" == "piece 0")}")  // true
 }

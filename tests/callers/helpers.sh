@@ -34,7 +34,7 @@ release_and_run() {
 
 # Releases a program, which has to print just the comments on its Console.print lines.
 prints_its_comments() {
-  sed -n 's|^ *Console\.print(.*)  // ||p' "$1" > "$work/expected"
+  sed -n 's|^ *Console\.print(.*)  *// ||p' "$1" > "$work/expected"
   release_and_run "$1" && diff "$work/expected" "$work/printed"
 }
 

@@ -11,13 +11,13 @@ fn main() {
   grid.rotate(bar)
   grid.move(crate, Pose(1, 1))
   Console.print("{grid.push_group(bar, :right) == [bar, crate]}")  // true
-  Console.print("{grid.push(bar, :right) == [bar, crate]}")  // true
+  Console.print("{grid.push(bar, :right) == [bar, crate]}")        // true
 
   moves = Map.of_pairs([(bar, Pose(2, 0, rotation: :clockwise)), (crate, Pose(1, 0))])
   grid.check_moves(moves)
   grid.move_all(moves)
   fallen = grid.settle(:down)
-  Console.print("bar {fallen[bar]}, crate {fallen[crate]}")  // bar 1, crate 2
+  Console.print("bar {fallen[bar]}, crate {fallen[crate]}")                // bar 1, crate 2
   Console.print("{grid.piece(bar)?.cells() == [Cell(2, 1), Cell(2, 2)]}")  // true
-  Console.print("{grid.piece(crate)?.cells() == [Cell(1, 2)]}")  // true
+  Console.print("{grid.piece(crate)?.cells() == [Cell(1, 2)]}")            // true
 }

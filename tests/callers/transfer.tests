@@ -1,8 +1,8 @@
 // Tests of `store`, which test/callers.sh takes from README.md.
 
-import local/polygrid { Piece, Rotation, Shape, Stuck }
 import random
 import system { FakeStdout }
+import local/polygrid { Piece, Rotation, Shape, Stuck }
 
 with Console = FakeStdout.new()
 
