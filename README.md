@@ -218,7 +218,7 @@ These are tested by examples, and by drawn inputs:
 - That to the other pieces, a pinned one is just like blocked cells, even in which of several obstacles a push names (tests/settling.tests).
 - That each piece in a push's list comes after one that pushes it, against the same model.
 - That an id finds its own piece or nothing, among grids that are made, copied, assigned and restored at random, and that ids from two placements differ, while `Random` doesn't repeat itself (tests/ids.tests).
-- That the stamps use all 63 bits (board.tests), and that 400,000 new grids get different first ids from the system's `Random` (test/callers.sh).
+- That the stamps use all 63 bits (board.tests), and that 400,000 new grids get different first ids from the system's `Random` (test/examples.sh).
 - That the stamps change no number, order or message when pieces are placed, listed, pushed and settled.
 - That no call but `restore` drops a value, whether it succeeds or is refused (tests/unique.tests).
 - That when this page's `store` is refused, it changes nothing but the item's id (tests/callers/transfer.tests).
@@ -229,6 +229,6 @@ These are tested only by examples:
 - The wording of a push's refusal, and that `push_group` names the same obstacle as `push`.
 - That a shape of one level equals the flat one, that `points_on` is in reading order, and that `Shape.parse_levels` refuses stray marks.
 - That a value is dropped once, when a `restore` replaces it, or along with the grid or the `Refused` that holds it (tests/unique.tests).
-- That a program or a library that adds the package can be released, and that the program then gives the same answers. test/callers.sh releases the programs on this page, and one that makes every call with many kinds of value. slow/callers.sh, which is run by hand, tries each call and each kind of value alone.
+- That a program or a library that adds the package can be released, and that the program then gives the same answers. slow/release.sh releases the programs on this page, and one that makes every call with many kinds of value. slow/release_each.sh tries each call and each kind of value alone. Those two are run by hand, from the package's folder. `stet test --scripts` runs test/guards.sh, which looks for the kind of code that a caller's release is known to reject.
 
 None of the rules above depends on a check at run time. The times and the memory use are measured by hand with bench/main.stet.

@@ -9,7 +9,7 @@ fn make_calls<T: Owned>(take value: T) {
   id = grid.place(Shape.parse_levels(["#.", "##"]), Pose(0, 0), value)
   show("{id}")
 
-  // One call to a line, down to the end of the function. slow/callers.sh releases each alone.
+  // One call to a line, down to the end of the function. release_each.sh tries each alone.
   show("{grid.width()} {grid.height()} {grid.layers()} {grid.count()} {grid.ids()}")
   grid.block(Cell(3, 3))
   grid.unblock(Cell(3, 3))
@@ -48,7 +48,7 @@ type Hook { run: fn(Str) -> Text }
 
 fn shout(text: Str) -> Text { text.upper_ascii() }
 
-// One value to a line, since slow/callers.sh releases each of these alone too.
+// One value to a line, since slow/release_each.sh tries each of these alone too.
 fn main() {
   with_value(7)
   with_value(0.0 / 0.0)

@@ -1,4 +1,4 @@
-# For scripts that use the package from projects of their own. They start in the package's folder.
+# For scripts that use the package as a caller would. They start in the package's folder.
 
 set -eu
 package=$PWD
@@ -19,6 +19,22 @@ check() {
 
 finish() { [ "$failures" -eq 0 ]; }
 
+# Puts each of README.md's examples in a file that's named for the line that it starts on.
+extract_examples() {
+  awk -v folder="$work" '
+    /^```stet/ { file = folder "/readme-" NR ".stet"; next }
+    /^```/ { file = "" }
+    file != "" { print > file }
+  ' "$package/README.md"
+  readme_programs=$(grep -l '^fn main' "$work"/readme-*.stet)
+  readme_transfer=$(grep -l '^fn store' "$work"/readme-*.stet)
+}
+
+# Whether a program printed just the comments on its Console.print lines.
+printed_its_comments() {
+  sed -n 's|^ *Console\.print(.*)  *// ||p' "$1" | diff - "$work/printed"
+}
+
 # new_project NAME KIND: goes to a new project, which has added the package as README.md says.
 new_project() {
   cd "$work"
@@ -30,12 +46,6 @@ new_project() {
 
 release_and_run() {
   cp "$1" src/main.stet && stet release && out/main > "$work/printed"
-}
-
-# Releases a program, which has to print just the comments on its Console.print lines.
-prints_its_comments() {
-  sed -n 's|^ *Console\.print(.*)  *// ||p' "$1" > "$work/expected"
-  release_and_run "$1" && diff "$work/expected" "$work/printed"
 }
 
 # Releases a program, which has to print just what it does when it's run without a release.

@@ -1,4 +1,4 @@
 stet 55
 
 // This file keeps the folder out of the package. Its code is for projects that have added the
-// package, and test/callers.sh copies it into those.
+// package, and the scripts in test/ and slow/ copy it to where it's run.

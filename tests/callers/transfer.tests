@@ -1,4 +1,4 @@
-// Tests of `store`, which test/callers.sh takes from README.md.
+// Tests of `store`, which test/examples.sh takes from README.md.
 
 import random
 import system { FakeStdout }

@@ -1,5 +1,5 @@
 #!/bin/sh
-# More releases of callers, which take too long for test/callers.sh. Run it in the package's folder.
+# Releases every_call.stet a call at a time, and a value at a time. It takes about ten minutes.
 
 . tests/callers/helpers.sh
 
