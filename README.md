@@ -215,7 +215,7 @@ All of this holds for tall pieces and flat ones alike.
 These are tested by examples, and by drawn inputs:
 - That each rotation turns the way that its name says, against a slow, plain model that plays random games beside a real grid (tests/agreement.tests).
 - That `cells()` and `obstacles` go level by level, in the reading order of the unrotated shape, and that `place` names the first of them, against the same model.
-- That to the other pieces, a pinned one is just like blocked cells, even in which of several obstacles a push names (tests/settling.tests).
+- That to the other pieces, a pinned one is just like blocked cells, even in which of several obstacles a push names (tests/pinning.tests).
 - That each piece in a push's list comes after one that pushes it, against the same model.
 - That an id finds its own piece or nothing, among grids that are made, copied, assigned and restored at random, and that ids from two placements differ, while `Random` doesn't repeat itself (tests/ids.tests).
 - That the stamps use all 63 bits (board.tests), and that 400,000 new grids get different first ids from the system's `Random` (test/examples.sh).

@@ -69,14 +69,14 @@ test "every obstacle to a placement is named once" {
 test "a refused placement hands its value back, and uses up no number" {
   var grid = Grid<Text>(3, 1)
   grid.block(Cell(0, 0))
-  first = refusal(edit grid, 0, "rope")
+  first = refused_placement(edit grid, 0, "rope")
   expect first.obstacle == :blocked(Cell(0, 0)) and first.value == "rope"
-  second = refusal(edit grid, 2, first.value)
+  second = refused_placement(edit grid, 2, first.value)
   expect "{second}" == "the edge of the grid is in the way" and second.value == "rope"
   expect "{grid.place(Shape.parse("##"), Pose(1, 0), second.value)}" == "piece 0"
 }
 
-fn refusal(edit grid: Grid<Text>, x: Int, take value: Text) -> Refused<Text> {
+fn refused_placement(edit grid: Grid<Text>, x: Int, take value: Text) -> Refused<Text> {
   _ = grid.place(Shape.parse("##"), Pose(x, 0), value) catch Refused(refused) { return refused }
   panic("something is in the way")
 }

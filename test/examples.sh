@@ -26,6 +26,7 @@ done
 
 bring_in "$readme_transfer" transfer.stet
 bring_in "$callers/transfer.tests" transfer.tests
+cp "$package/tests/helpers.tests" examples
 check "README.md's transfer" stet test examples/transfer.stet --thorough
 
 finish

@@ -5,6 +5,7 @@ import polygrid {
   Stuck,
 }
 import random
+import ./helpers { any_pose }
 import ./model { Model, ModelPiece, cells_of, quarter_turns }
 
 const width = 6
@@ -86,9 +87,8 @@ fn Game.compare(self) {
 }
 
 // Returns a pose that's sometimes over the edge.
-fn Game.any_pose(edit self) -> Pose {
-  (x, y) = (@rng.below(width + 1) - 1, @rng.below(height + 1) - 1)
-  Pose(x, y, @rng.below(@model.layers), Rotation.all[@rng.below(4)])
+fn Game.next_pose(edit self) -> Pose {
+  any_pose(edit @rng, width, height, @model.layers, least: -1)
 }
 
 fn Game.place(edit self) {
@@ -104,7 +104,7 @@ fn Game.place(edit self) {
     Shape.of_squares(drawn)
   }
 
-  (pose, value) = (@any_pose(), @rng.below(1000))
+  (pose, value) = (@next_pose(), @rng.below(1000))
   obstacles = @grid.obstacles(shape, pose)
   squares = Set.of(drawn).keys().sorted_by(square => (square.level, square.y, square.x))
   expected = @model.obstacles(cells_of(squares, pose)).keys()
@@ -142,7 +142,7 @@ fn Game.go_back(edit self) {
 }
 
 fn Game.toggle_wall(edit self) {
-  pose = @any_pose()
+  pose = @next_pose()
   cell = Cell(pose.x, pose.y, pose.layer)
   if @model.walls.swap_remove(cell) { return @grid.unblock(cell) }
   @grid.unblock(cell)
@@ -173,7 +173,7 @@ fn Game.move_several(edit self) {
   var moves = Map<PieceId, Pose>(), after = copy @model
   for at, id in ids {
     neighbor = @model.find(ids[(at + 1) % ids.size])?.pose
-    moves[id] = if @rng.below(3) > 0 and neighbor is some(pose) { pose } else { @any_pose() }
+    moves[id] = if @rng.below(3) > 0 and neighbor is some(pose) { pose } else { @next_pose() }
     if edit after.find(id) is some(piece) { piece.pose = moves[id] }
   }
 

@@ -1,12 +1,9 @@
 // An id belongs to the placement that returned it. On any grid, it finds that piece or nothing.
 
 import clock { FakeRandom }
-import polygrid { Cell, Grid, NoSuchPiece, PieceId, Pose, Shape }
+import polygrid { Cell, Direction, Grid, NoSuchPiece, PieceId, Pose }
 import random
-
-fn put(edit grid: Grid<Text>, x: Int, name: Str) -> PieceId {
-  grid.place(Shape.parse("#"), Pose(x, 0), name)
-}
+import ./helpers { pin_some, put, scattered }
 
 test "an id from a bag finds nothing in a chest" {
   var bag = Grid<Text>(3, 1), chest = Grid<Text>(3, 1)
@@ -107,6 +104,22 @@ test "two levels from one seed have the same layout, and share no id" (seed: u64
   }
 }
 
+// Each run draws new stamps for its ids.
+test "the same calls give the same numbers, orders and messages" (seed: u64) {
+  (max_levels, has_pins) = (each(1, 3), each(false, true))
+  expect transcript(seed, max_levels, has_pins) == transcript(seed, max_levels, has_pins)
+}
+
+fn transcript(seed: u64, max_levels: Int, has_pins: Bool) -> List<Text> {
+  var rng = random.new(seed), grid = scattered(12, 12, max_levels, edit rng), lines = List<Text>()
+  if has_pins { pin_some(edit grid, edit rng) }
+  for id in grid.ids() {
+    lines.push(("{grid.push(id, Direction.all[rng.below(4)])}") catch failure { "{failure}" })
+  }
+
+  lines + ["{grid.ids()}", "{grid.settle(:down)}", "{grid.settle(:left, layer: 0)}"]
+}
+
 // Grids that are made, copied and restored at random. A placement is known by its position in
 // `issued`, and that's also the value of its piece.
 type World { holders: List<Holder>, issued: List<PieceId> = [], rng: random.Rng }
@@ -144,8 +157,7 @@ fn World.step(edit self) {
       holder.held.retain(each => each != placement)
     }
     else => {
-      pose = Pose(@rng.below(width), 0)
-      id = holder.grid.place(Shape.parse("#"), pose, @issued.size) catch _ { return }
+      id = put(edit holder.grid, @rng.below(width), @issued.size) catch _ { return }
       expect "{id}" == "piece {holder.next_number}" and not @issued.has(id)
       holder.next_number += 1
       holder.held.push(@issued.size)

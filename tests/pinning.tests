@@ -1,13 +1,12 @@
 // Pieces that are pinned, so that they can't be pushed.
 
 import polygrid { Cell, Direction, Grid, NoSuchPiece, PieceId, Pose, Shape, Stuck }
+import random
+import ./helpers { crate, pin_some, post, scattered }
 import ./pictures { grid_of, id_of, rows_of }
 
-const crate: Shape = Shape.parse("#")
-const post: Shape = Shape.box(1, 1, 2)
-
 // Tries a push that has to be refused, just as push_group says, and has to move nothing.
-fn refusal(edit grid: Grid<Char>, id: PieceId, direction: Direction) -> Stuck {
+fn refused_push(edit grid: Grid<Char>, id: PieceId, direction: Direction) -> Stuck {
   before = copy grid
   _ = grid.push(id, direction) catch Stuck(stuck) {
     expect grid.push_group(id, direction) fails Stuck {
@@ -79,7 +78,7 @@ test "a push stops at a pinned piece, until it's unpinned" {
   expect not grid.is_pinned(a) and not grid.is_pinned(p)
   grid.pin(p)
   expect grid.push(a, :right) == [a]
-  stuck = refusal(edit grid, a, :right)
+  stuck = refused_push(edit grid, a, :right)
   expect "{stuck}" == "piece 0 can't move: piece 1 is in the way" and rows_of(grid) == [".ap.."]
   grid.unpin(p)
   expect grid.push(a, :right) == [a, p] and rows_of(grid) == ["..ap."]
@@ -90,7 +89,7 @@ test "a pinned piece that's pushed is its own obstacle, whatever is ahead" {
   p = id_of(grid, 'p')
   grid.pin(p)
   if grid.at(Cell(2, 0)) is :piece(q) and grid.value(q) == 'q' { grid.pin(q) }
-  stuck = refusal(edit grid, p, each(Direction.all))
+  stuck = refused_push(edit grid, p, each(Direction.all))
   expect stuck == Stuck { piece: p, obstacle: :piece(p) }
   expect "{stuck}" == "piece 0 can't move: it's pinned"
 }
@@ -101,8 +100,8 @@ test "a pinned piece stops a push that reaches its layer through a tall piece" {
   t = grid.place(post, Pose(1, 0, 0), 't')
   p = grid.place(crate, Pose(2, 0, 1), 'p')
   grid.pin(p)
-  expect refusal(edit grid, a, :right) == Stuck { piece: t, obstacle: :piece(p) }
-  expect refusal(edit grid, t, :left) == Stuck { piece: a, obstacle: :edge }
+  expect refused_push(edit grid, a, :right) == Stuck { piece: t, obstacle: :piece(p) }
+  expect refused_push(edit grid, t, :left) == Stuck { piece: a, obstacle: :edge }
 }
 
 test "pinned pieces behind, beside and above don't hold a piece back" {
@@ -126,7 +125,7 @@ test "of a pinned piece and a blocked cell, a push names the first that it reach
 
   var grid = grid_of([rows[0], rows[1]])
   grid.pin(id_of(grid, 'p'))
-  expect "{refusal(edit grid, id_of(grid, 'a'), :right)}" == "piece 0 can't move: {expected}"
+  expect "{refused_push(edit grid, id_of(grid, 'a'), :right)}" == "piece 0 can't move: {expected}"
 }
 
 test "a copy has its own pins, and going back to it brings them back" {
@@ -142,7 +141,7 @@ test "a copy has its own pins, and going back to it brings them back" {
 
   grid.restore(saved)
   expect rows_of(grid) == ["a.."] and grid.is_pinned(a)
-  expect refusal(edit grid, a, :right) == Stuck { piece: a, obstacle: :piece(a) }
+  expect refused_push(edit grid, a, :right) == Stuck { piece: a, obstacle: :piece(a) }
   grid.restore(unpinned)
   expect rows_of(grid) == [".a."] and not grid.is_pinned(a)
 }
@@ -183,4 +182,37 @@ test "a pinned tall piece forces nothing when its layer settles" {
   _ = grid.place(crate, Pose(1, 0, 1), 'c')
   expect grid.settle(:right, layer: 0).is_empty()
   expect rows_of(grid, 0) == ["p..."] and rows_of(grid, 1) == ["pc.."]
+}
+
+// This also checks which of several obstacles is named.
+test "to the other pieces, a pinned one is just like blocked cells" (seed: u64) {
+  var rng = random.new(seed), grid = scattered(12, 12, max_levels: each(1, 3), edit rng)
+  pin_some(edit grid, edit rng)
+  var walled = with_walls_for_pins(grid)
+  for id in walled.ids() {
+    direction = Direction.all[rng.below(4)]
+    expected = ("{walled.push(id, direction)}") catch Stuck(stuck) {
+      if stuck.obstacle is :blocked(cell) and grid.at(cell) is :piece(pinned) {
+        "{Stuck { ..stuck, obstacle: :piece(pinned) }}"
+      } else {
+        "{stuck}"
+      }
+    }
+
+    expect (("{grid.push(id, direction)}") catch Stuck(stuck) { "{stuck}" }) == expected
+  }
+
+  expect grid.settle(:left, layer: 0) == walled.settle(:left, layer: 0)
+  expect grid.settle(:down) == walled.settle(:down)
+}
+
+fn with_walls_for_pins(grid: Grid<Int>) -> Grid<Int> {
+  var walled = copy grid
+  for id in grid.ids().filter(id => grid.is_pinned(id)) {
+    _ = walled.remove(id)
+    cells = grid.piece(id)?.cells() else panic("ids() lists it")
+    for cell in cells { walled.block(cell) }
+  }
+
+  walled
 }

@@ -1,4 +1,5 @@
 import polygrid { Cell, Direction, Grid, NoSuchPiece, Pose, Shape, Stuck }
+import ./helpers { put }
 import ./pictures { grid_of, id_of, letter_of, rows_of }
 
 // Returns the letters of the pieces that moved.
@@ -108,8 +109,7 @@ test "a removed piece can't be pushed" {
 test "a chain too long for recursion is pushed as one" {
   length = 100_000
   var grid = Grid<Int>(length + 1, 1)
-  dot = Shape.parse("#")
-  ids = List.filled_by(length, x => grid.place(dot, Pose(x, 0), x))
+  ids = List.filled_by(length, x => put(edit grid, x, x))
   last = ids[length - 1]
   expect grid.push(ids[0], :right) == ids
   expect grid.push(ids[0], :right) fails Stuck { piece: last, obstacle: :edge }

@@ -1,10 +1,9 @@
 // Pieces that span several layers.
 
-import polygrid { Cell, Grid, PieceId, Pose, Refused, Shape, Stuck }
+import polygrid { Cell, Grid, Pose, Refused, Shape, Stuck }
+import ./helpers { crate, post }
 import ./pictures { rows_of }
 
-const crate: Shape = Shape.parse("#")
-const post: Shape = Shape.box(1, 1, 2)
 const table: Shape = Shape.parse_levels(["#.#", "###"])
 const crane: Shape = Shape.parse_levels(["#..", "###"])
 
@@ -13,16 +12,12 @@ fn layers_of(grid: Grid<Char>) -> List<Text> {
   List.filled_by(grid.layers(), layer => rows_of(grid, layer).join("/"))
 }
 
-fn cells_of(grid: Grid<Char>, id: PieceId) -> List<Cell> {
-  grid.piece(id)?.cells() else panic("{id} isn't on the grid")
-}
-
 test "each level lies on the next layer, and an empty one covers nothing" {
   var grid = Grid<Char>(4, 1, 4)
   shape = Shape.parse_levels([".", "..#", ".", ".##", "."])
   expect grid.place(shape, Pose(1, 0, each(2, -1)), 's') fails Refused { obstacle: :edge, .. }
   id = grid.place(shape, Pose(1, 0, 1), 's')
-  expect cells_of(grid, id) == [Cell(2, 0, 1), Cell(1, 0, 3), Cell(2, 0, 3)]
+  expect grid.piece(id)?.cells() == [Cell(2, 0, 1), Cell(1, 0, 3), Cell(2, 0, 3)]
   expect layers_of(grid) == ["....", "..s.", "....", ".ss."]
 }
 
@@ -51,7 +46,7 @@ test "a crane turns all its levels within one box, or none of them" {
   var grid = Grid<Char>(3, 3, 2)
   id = grid.place(crane, Pose(0, 0, 0), 'c')
   grid.rotate(id)
-  expect cells_of(grid, id) == [Cell(0, 0, 0), Cell(0, 0, 1), Cell(0, 1, 1), Cell(0, 2, 1)]
+  expect grid.piece(id)?.cells() == [Cell(0, 0, 0), Cell(0, 0, 1), Cell(0, 1, 1), Cell(0, 2, 1)]
   grid.rotate(id)
   expect layers_of(grid) == ["..c/.../...", "ccc/.../..."]
   grid.block(Cell(0, 1, 1))

@@ -1,15 +1,15 @@
 // Going back to an earlier copy of a grid.
 
 import polygrid { Cell, Pose, Shape }
+import ./helpers { put }
 import ./pictures { grid_of, id_of, rows_of }
 
 test "the id of a piece that was undone doesn't find the next one that's placed" {
   var grid = grid_of(["a.."])
-  dot = Shape.parse("#")
   saved = copy grid
-  undone = grid.place(dot, Pose(1, 0), 'b')
+  undone = put(edit grid, 1, 'b')
   grid.restore(saved)
-  _ = grid.place(dot, Pose(2, 0), 'c')
+  _ = put(edit grid, 2, 'c')
   expect grid.remove(undone) is none
   expect rows_of(grid) == ["a.c"]
 }

@@ -1,7 +1,10 @@
 // A grid of values that can't be copied, and that say when they're dropped.
 
-import polygrid { Cell, Direction, Grid, PieceId, Pose, Refused, Shape, Stuck }
+import polygrid { Cell, Direction, Grid, Pose, Refused, Shape, Stuck }
 import random
+import ./helpers { crate, put }
+
+const bar: Shape = Shape.parse("##")
 
 port Bin {
   discard(name: Str)
@@ -17,14 +20,10 @@ FakeBin is Bin {
 
 with Bin = FakeBin {}
 
-fn put(edit grid: Grid<Parcel>, x: Int, name: Str) -> PieceId {
-  grid.place(Shape.parse("##"), Pose(x, 0), Parcel { name })
-}
-
 test "a value that can't be copied stays with its piece through every kind of change" {
   var grid = Grid<Parcel>(5, 4)
-  a = put(edit grid, 0, "a")
-  b = put(edit grid, 2, "b")
+  a = put(edit grid, 0, Parcel { name: "a" }, bar)
+  b = put(edit grid, 2, Parcel { name: "b" }, bar)
   grid.block(Cell(0, 3))
   grid.unblock(Cell(0, 3))
   expect grid.push(a, :right) == [a, b]
@@ -40,28 +39,28 @@ test "a value that can't be copied stays with its piece through every kind of ch
 
 test "it can be changed in place, and removing its piece hands it back" {
   var grid = Grid<Parcel>(4, 1)
-  a = put(edit grid, 0, "a")
-  b = put(edit grid, 2, "b")
+  a = put(edit grid, 0, Parcel { name: "a" }, bar)
+  b = put(edit grid, 2, Parcel { name: "b" }, bar)
   if edit grid.value(a) is some(parcel) { parcel.is_open = true }
   removed = grid.remove(a) else panic("it was just placed")
   expect Bin.names.is_empty() and grid.value(b)?.is_open == false
-  again = grid.place(Shape.parse("#"), Pose(0, 0), removed)
+  again = grid.place(crate, Pose(0, 0), removed)
   expect grid.value(again)?.is_open == true and grid.value(a) is none
   expect Bin.names.is_empty()
 }
 
 test "dropping a refusal drops its own value, and no other" {
   var grid = Grid<Parcel>(3, 1)
-  a = put(edit grid, 0, "a")
-  expect grid.obstacles(Shape.parse("##"), Pose(1, 0)) == [:piece(a)]
-  expect put(edit grid, 1, "b") fails Refused { obstacle: :piece(a), .. }
+  a = put(edit grid, 0, Parcel { name: "a" }, bar)
+  expect grid.obstacles(bar, Pose(1, 0)) == [:piece(a)]
+  expect put(edit grid, 1, Parcel { name: "b" }, bar) fails Refused { obstacle: :piece(a), .. }
   expect Bin.names == ["b"] and grid.value(a)?.name == "a"
 }
 
 fn fill_and_drop_a_grid() {
   var grid = Grid<Parcel>(4, 1)
-  _ = put(edit grid, 0, "a")
-  _ = put(edit grid, 2, "b")
+  _ = put(edit grid, 0, Parcel { name: "a" }, bar)
+  _ = put(edit grid, 2, Parcel { name: "b" }, bar)
 }
 
 test "dropping a grid drops each of its values once" {
@@ -71,20 +70,20 @@ test "dropping a grid drops each of its values once" {
 
 test "restoring drops the values that it replaces, and no others" {
   var grid = Grid<Parcel>(2, 1), saved = Grid<Parcel>(2, 1)
-  _ = put(edit grid, 0, "a")
-  b = put(edit saved, 0, "b")
+  _ = put(edit grid, 0, Parcel { name: "a" }, bar)
+  b = put(edit saved, 0, Parcel { name: "b" }, bar)
   grid.restore(saved)
   expect Bin.names == ["a"] and grid.value(b)?.name == "b"
 }
 
 test "a parcel that's refused by a chest isn't destroyed" {
   var bag = Grid<Parcel>(3, 1), chest = Grid<Parcel>(3, 1)
-  id = put(edit bag, 0, "parcel")
-  vase = chest.place(Shape.parse("#"), Pose(1, 0), Parcel { name: "vase" })
+  id = put(edit bag, 0, Parcel { name: "parcel" }, bar)
+  vase = chest.place(crate, Pose(1, 0), Parcel { name: "vase" })
   parcel = bag.remove(id) else panic("it was just placed")
-  _ = chest.place(Shape.parse("##"), Pose(0, 0), parcel) catch Refused(refused) {
+  _ = chest.place(bar, Pose(0, 0), parcel) catch Refused(refused) {
     expect refused.obstacle == :piece(vase) and "{refused}" == "piece 0 is in the way"
-    back = bag.place(Shape.parse("##"), Pose(0, 0), refused.value)
+    back = bag.place(bar, Pose(0, 0), refused.value)
     expect bag.value(back)?.name == "parcel" and chest.ids() == [vase]
     expect Bin.names.is_empty()
     return
@@ -113,7 +112,7 @@ fn change_at_random(edit grid: Grid<Parcel>, edit in_hand: List<Parcel>, edit rn
   (x, y) = (rng.below(5), rng.below(3))
   if rng.below(2) == 0 {
     parcel = in_hand.pop() else return
-    _ = grid.place(Shape.parse("##"), Pose(x, y), parcel) catch Refused(refused) {
+    _ = grid.place(bar, Pose(x, y), parcel) catch Refused(refused) {
       return in_hand.push(refused.value)
     }
 

@@ -1,21 +1,19 @@
-// Tests of `store`, which test/examples.sh takes from README.md.
+// Tests of `store`, which test/examples.sh takes from README.md. It runs them beside a copy of
+// tests/helpers.tests.
 
 import random
 import system { FakeStdout }
-import local/polygrid { Piece, Rotation, Shape, Stuck }
+import local/polygrid { Piece, Shape, Stuck }
+import ./helpers { any_pose, put }
 
 with Console = FakeStdout.new()
-
-fn put(edit grid: Grid<Item>, name: Str) -> PieceId {
-  grid.place(Shape.parse("#"), Pose(0, 0), Item { name })
-}
 
 test "an axe that a full chest refuses is pinned just if it was" {
   was_pinned = each(true, false)
   var bag = Grid<Item>(3, 1), chest = Grid<Item>(1, 1)
-  axe = put(edit bag, "axe")
+  axe = put(edit bag, 0, Item { name: "axe" })
   if was_pinned { bag.pin(axe) }
-  _ = put(edit chest, "rope")
+  _ = put(edit chest, 0, Item { name: "rope" })
   some(:put_back(back)) = store(edit bag, axe, edit chest, Pose(0, 0)) else panic("it's full")
   expect Console.out.utf8_lossy() == "piece 0 is in the way\n"
   expect bag.piece(back)?.pose == Pose(0, 0) and bag.value(back)?.name == "axe"
@@ -27,7 +25,7 @@ test "an axe that a full chest refuses is pinned just if it was" {
 
 test "a pinned axe that's stored isn't pinned in the chest" {
   var bag = Grid<Item>(3, 1), chest = Grid<Item>(1, 1)
-  axe = put(edit bag, "axe")
+  axe = put(edit bag, 0, Item { name: "axe" })
   bag.pin(axe)
   some(:stored(stored)) = store(edit bag, axe, edit chest, Pose(0, 0)) else panic("it's empty")
   expect chest.value(stored)?.name == "axe" and not chest.is_pinned(stored)
@@ -47,15 +45,12 @@ fn contents(grid: Grid<Item>) -> List<Sighting> {
   grid.ids().map(id => sighting(grid, id)).sorted_by(seen => seen.name)
 }
 
-fn any_pose(edit rng: random.Rng) -> Pose {
-  Pose(rng.below(3), rng.below(3), rng.below(2), Rotation.all[rng.below(4)])
-}
-
 fn filled_grid(label: Str, edit rng: random.Rng) -> Grid<Item> {
   var grid = Grid<Item>(4, 4, layers: 2)
   for n in 0..5 {
     shape = Shape.box(1 + rng.below(2), 1, 1 + rng.below(2))
-    id = grid.place(shape, any_pose(edit rng), Item { name: "{label} {n}" }) catch _ { continue }
+    pose = any_pose(edit rng, 3, 3, layers: 2)
+    id = grid.place(shape, pose, Item { name: "{label} {n}" }) catch _ { continue }
     if rng.below(2) == 0 { grid.pin(id) }
   }
 
@@ -67,7 +62,7 @@ test "a refused transfer changes only an id, and a stored item is a new piece" (
   var bag = filled_grid("bag", edit rng), chest = filled_grid("chest", edit rng)
   for id in bag.ids() {
     (in_bag, in_chest, item) = (contents(bag), contents(chest), sighting(bag, id))
-    to = any_pose(edit rng)
+    to = any_pose(edit rng, 3, 3, layers: 2)
     fits = chest.obstacles(item.piece.shape, to).is_empty()
     match store(edit bag, id, edit chest, to) else panic("it's in the bag") {
       :put_back(back) => {
