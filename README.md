@@ -42,7 +42,7 @@ fn main() {
 
   // The hoist isn't on layer 0, so it goes only as far as the table's top forces it.
   moved = warehouse.settle(:right, layer: 0)
-  Console.print("table {moved[table]}, hoist {moved[hoist]}")  // table 2, hoist 2
+  Console.print("{moved[table]} {moved[crate]} {moved[hoist]}")  // 2 2 2
   // layer 1  ...ttth.
   // layer 0  ...tct#.
 }

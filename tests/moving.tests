@@ -1,4 +1,4 @@
-import polygrid { Cell, Grid, NoSuchPiece, Pose, Shape, Stuck }
+import polygrid { Cell, NoSuchPiece, Pose, Stuck }
 import ./pictures { grid_of, id_of, rows_of }
 
 test "a piece can jump over a wall, or land partly on its own cells" {
@@ -41,10 +41,10 @@ test "a piece rotates in its corner, if there's room" {
 }
 
 test "a piece moves to another layer" {
-  var grid = Grid<Char>(2, 1, layers: 2)
-  a = grid.place(Shape.parse("#"), Pose(0, 0), 'a')
+  var grid = grid_of(["a.|.."])
+  a = id_of(grid, 'a')
   grid.move(a, Pose(1, 0, layer: 1))
-  expect rows_of(grid, 0) == [".."] and rows_of(grid, 1) == [".a"]
+  expect rows_of(grid) == ["..|.a"]
 }
 
 test "three pieces trade places on a full grid" {

@@ -2,7 +2,7 @@
 
 import polygrid { Cell, Direction, Grid, NoSuchPiece, PieceId, Pose, Shape, Stuck }
 import random
-import ./helpers { crate, pin_some, post, scattered }
+import ./helpers { crate, pin_some, scattered }
 import ./pictures { grid_of, id_of, rows_of }
 
 // Tries a push that has to be refused, just as push_group says, and has to move nothing.
@@ -95,24 +95,19 @@ test "a pinned piece that's pushed is its own obstacle, whatever is ahead" {
 }
 
 test "a pinned piece stops a push that reaches its layer through a tall piece" {
-  var grid = Grid<Char>(5, 1, 2)
-  a = grid.place(crate, Pose(0, 0, 0), 'a')
-  t = grid.place(post, Pose(1, 0, 0), 't')
-  p = grid.place(crate, Pose(2, 0, 1), 'p')
+  var grid = grid_of(["at...|.tp.."])
+  (a, t, p) = (id_of(grid, 'a'), id_of(grid, 't'), id_of(grid, 'p'))
   grid.pin(p)
   expect refused_push(edit grid, a, :right) == Stuck { piece: t, obstacle: :piece(p) }
   expect refused_push(edit grid, t, :left) == Stuck { piece: a, obstacle: :edge }
 }
 
 test "pinned pieces behind, beside and above don't hold a piece back" {
-  var grid = Grid<Char>(4, 2, 2)
-  a = grid.place(crate, Pose(1, 0, 0), 'a')
-  for pose in [Pose(0, 0, 0), Pose(1, 1, 0), Pose(1, 0, 1)] {
-    grid.pin(grid.place(crate, pose, 'p'))
-  }
-
+  var grid = grid_of(["pa..|.q..", ".r..|...."])
+  a = id_of(grid, 'a')
+  for letter in ['p', 'q', 'r'] { grid.pin(id_of(grid, letter)) }
   expect grid.push(a, :right) == [a]
-  expect rows_of(grid, 0) == ["p.a.", ".p.."] and rows_of(grid, 1) == [".p..", "...."]
+  expect rows_of(grid) == ["p.a.|.q..", ".r..|...."]
 }
 
 test "of a pinned piece and a blocked cell, a push names the first that it reaches" {
@@ -168,20 +163,18 @@ test "settling leaves a pinned piece in the air, and others land on it" {
 }
 
 test "settling one layer stops at a pinned piece on another, even through a piece that's forced" {
-  var grid = Grid<Char>(7, 1, 2)
-  t = grid.place(post, Pose(0, 0, 0), 't')
-  c = grid.place(crate, Pose(2, 0, 1), 'c')
-  grid.pin(grid.place(crate, Pose(4, 0, 1), 'p'))
+  var grid = grid_of(["t......|t.c.p.."])
+  (t, c) = (id_of(grid, 't'), id_of(grid, 'c'))
+  grid.pin(id_of(grid, 'p'))
   expect grid.settle(:right, layer: 0) == Map.of_pairs([(t, Size(2)), (c, 1)])
-  expect rows_of(grid, 0) == ["..t...."] and rows_of(grid, 1) == ["..tcp.."]
+  expect rows_of(grid) == ["..t....|..tcp.."]
 }
 
 test "a pinned tall piece forces nothing when its layer settles" {
-  var grid = Grid<Char>(4, 1, 2)
-  grid.pin(grid.place(post, Pose(0, 0, 0), 'p'))
-  _ = grid.place(crate, Pose(1, 0, 1), 'c')
+  var grid = grid_of(["p...|pc.."])
+  grid.pin(id_of(grid, 'p'))
   expect grid.settle(:right, layer: 0).is_empty()
-  expect rows_of(grid, 0) == ["p..."] and rows_of(grid, 1) == ["pc.."]
+  expect rows_of(grid) == ["p...|pc.."]
 }
 
 // This also checks which of several obstacles is named.

@@ -1,4 +1,4 @@
-import polygrid { Cell, Direction, Grid, NoSuchPiece, Pose, Shape, Stuck }
+import polygrid { Cell, Direction, Grid, NoSuchPiece, Stuck }
 import ./helpers { put }
 import ./pictures { grid_of, id_of, letter_of, rows_of }
 
@@ -91,12 +91,9 @@ test "push_group says what would move, and moves nothing" {
 }
 
 test "a push passes under what's on another layer" {
-  var grid = Grid<Char>(3, 1, layers: 2)
-  _ = grid.place(Shape.parse("##"), Pose(0, 0), 'a')
-  _ = grid.place(Shape.parse("#"), Pose(1, 0, layer: 1), 'b')
-  grid.block(Cell(2, 0, layer: 1))
+  var grid = grid_of(["aa.|.b#"])
   expect push(edit grid, 'a', :right) == ['a']
-  expect rows_of(grid, 0) == [".aa"] and rows_of(grid, 1) == [".b#"]
+  expect rows_of(grid) == [".aa|.b#"]
 }
 
 test "a removed piece can't be pushed" {

@@ -1,4 +1,4 @@
-import polygrid { Cell, Direction, Grid, PieceId, Pose, Shape }
+import polygrid { Cell, Direction, Grid, PieceId, Pose }
 import random
 import ./helpers { crate, pin_some, scattered }
 import ./pictures { grid_of, id_of, rows_of }
@@ -67,13 +67,11 @@ test "a piece hangs from a blocked cell that it surrounds" {
 }
 
 test "one layer can settle while the others stay" {
-  var grid = Grid<Char>(1, 3, layers: 2)
-  _ = grid.place(Shape.parse("#"), Pose(0, 2), 'a')
-  _ = grid.place(Shape.parse("#"), Pose(0, 1, layer: 1), 'b')
+  var grid = grid_of([".|.", ".|b", "a|."])
   _ = grid.settle(:up, layer: 1)
-  expect rows_of(grid, 0) == [".", ".", "a"] and rows_of(grid, 1) == ["b", ".", "."]
+  expect rows_of(grid) == [".|b", ".|.", "a|."]
   _ = grid.settle(:up)
-  expect rows_of(grid, 0) == ["a", ".", "."]
+  expect rows_of(grid) == ["a|b", ".|.", ".|."]
 }
 
 test "settling a layer that the grid doesn't have moves nothing" {

@@ -2,15 +2,10 @@
 
 import polygrid { Cell, Grid, Pose, Refused, Shape, Stuck }
 import ./helpers { crate, post }
-import ./pictures { rows_of }
+import ./pictures { grid_of, id_of, rows_of }
 
 const table: Shape = Shape.parse_levels(["#.#", "###"])
 const crane: Shape = Shape.parse_levels(["#..", "###"])
-
-// Draws each layer, first layer first, with a slash between its rows.
-fn layers_of(grid: Grid<Char>) -> List<Text> {
-  List.filled_by(grid.layers(), layer => rows_of(grid, layer).join("/"))
-}
 
 test "each level lies on the next layer, and an empty one covers nothing" {
   var grid = Grid<Char>(4, 1, 4)
@@ -18,7 +13,7 @@ test "each level lies on the next layer, and an empty one covers nothing" {
   expect grid.place(shape, Pose(1, 0, each(2, -1)), 's') fails Refused { obstacle: :edge, .. }
   id = grid.place(shape, Pose(1, 0, 1), 's')
   expect grid.piece(id)?.cells() == [Cell(2, 0, 1), Cell(1, 0, 3), Cell(2, 0, 3)]
-  expect layers_of(grid) == ["....", "..s.", "....", ".ss."]
+  expect rows_of(grid) == ["....|..s.|....|.ss."]
 }
 
 test "a table is placed over a crate, and removed, as one piece" {
@@ -31,13 +26,13 @@ test "a table is placed over a crate, and removed, as one piece" {
   grid.unblock(Cell(0, 0, 1))
   grid.move(c, Pose(1, 0, 0))
   t = grid.place(table, Pose(0, 0, 0), 't')
-  expect grid.count() == 2 and layers_of(grid) == ["tct", "ttt"]
-  expect grid.remove(t) == 't' and layers_of(grid) == [".c.", "..."]
+  expect grid.count() == 2 and rows_of(grid) == ["tct|ttt"]
+  expect grid.remove(t) == 't' and rows_of(grid) == [".c.|..."]
 }
 
 test "a shape that starts below the first layer still meets what's above" {
-  var grid = Grid<Char>(1, 1, 1)
-  c = grid.place(crate, Pose(0, 0), 'c')
+  var grid = grid_of(["c"])
+  c = id_of(grid, 'c')
   expect grid.obstacles(post, Pose(0, 0, -1)) == [:edge, :piece(c)]
   expect grid.obstacles(post, Pose(0, 0, 0)) == [:piece(c), :edge]
 }
@@ -48,93 +43,63 @@ test "a crane turns all its levels within one box, or none of them" {
   grid.rotate(id)
   expect grid.piece(id)?.cells() == [Cell(0, 0, 0), Cell(0, 0, 1), Cell(0, 1, 1), Cell(0, 2, 1)]
   grid.rotate(id)
-  expect layers_of(grid) == ["..c/.../...", "ccc/.../..."]
+  expect rows_of(grid) == ["..c|ccc", "...|...", "...|..."]
   grid.block(Cell(0, 1, 1))
   expect grid.rotate(id) fails Stuck { piece: id, obstacle: :blocked(Cell(0, 1, 1)) }
-  expect layers_of(grid) == ["..c/.../...", "ccc/#../..."]
+  expect rows_of(grid) == ["..c|ccc", "...|#..", "...|..."]
 }
 
 test "a push passes from layer to layer, and an obstacle on any of them stops it" {
-  var grid = Grid<Char>(6, 1, 2)
-  a = grid.place(crate, Pose(0, 0, 0), 'a')
-  p = grid.place(post, Pose(1, 0, 0), 'p')
-  b = grid.place(crate, Pose(2, 0, 1), 'b')
-  _ = grid.place(crate, Pose(0, 0, 1), 'c')
-  grid.block(Cell(4, 0, 1))
+  var grid = grid_of(["ap....|cpb.#."])
+  (a, p, b) = (id_of(grid, 'a'), id_of(grid, 'p'), id_of(grid, 'b'))
   expect grid.push(a, :right) == [a, p, b]
-  expect layers_of(grid) == [".ap...", "c.pb#."]
+  expect rows_of(grid) == [".ap...|c.pb#."]
   expect grid.push(a, :right) fails Stuck { piece: b, obstacle: :blocked(Cell(4, 0, 1)) }
-  expect layers_of(grid) == [".ap...", "c.pb#."]
+  expect rows_of(grid) == [".ap...|c.pb#."]
 }
 
 test "a crate pushes a table by its leg, and what's on top stays" {
-  var grid = Grid<Char>(4, 1, 3)
-  t = grid.place(table, Pose(0, 0, 0), 't')
-  a = grid.place(crate, Pose(1, 0, 0), 'a')
-  _ = grid.place(crate, Pose(1, 0, 2), 'b')
+  var grid = grid_of(["tat.|ttt.|.b.."])
+  (t, a) = (id_of(grid, 't'), id_of(grid, 'a'))
   expect grid.push(a, :right) == [a, t]
   expect grid.push(a, :right) fails Stuck { piece: t, obstacle: :edge }
-  expect layers_of(grid) == [".tat", ".ttt", ".b.."]
+  expect rows_of(grid) == [".tat|.ttt|.b.."]
 }
 
 test "a post changes layers whole, alone or with others" {
-  var grid = Grid<Char>(1, 1, 3)
-  p = grid.place(post, Pose(0, 0, 0), 'p')
-  c = grid.place(crate, Pose(0, 0, 2), 'c')
+  var grid = grid_of(["p|p|c"])
+  (p, c) = (id_of(grid, 'p'), id_of(grid, 'c'))
   expect grid.move(p, Pose(0, 0, 1)) fails Stuck { piece: p, obstacle: :piece(c) }
   too_high = Map.of_pairs([(p, Pose(0, 0, 2)), (c, Pose(0, 0, 0))])
   expect grid.move_all(too_high) fails Stuck { piece: p, obstacle: :edge }
-  expect layers_of(grid) == ["p", "p", "c"]
+  expect rows_of(grid) == ["p|p|c"]
   grid.move_all(Map.of_pairs([(p, Pose(0, 0, 1)), (c, Pose(0, 0, 0))]))
-  expect layers_of(grid) == ["c", "p", "p"]
+  expect rows_of(grid) == ["c|p|p"]
 }
 
 test "settling one layer moves pieces on others, as far as they're forced" {
-  var grid = Grid<Char>(9, 1, 3)
-  p = grid.place(post, Pose(0, 0, 0), 'p')
-  q = grid.place(post, Pose(2, 0, 1), 'q')
-  a = grid.place(crate, Pose(4, 0, 2), 'a')
-  b = grid.place(crate, Pose(0, 0, 2), 'b')
-  grid.block(Cell(5, 0, 0))
+  var grid = grid_of(["p....#...|p.q......|b.q.a...."])
+  (p, q, a, b) = (id_of(grid, 'p'), id_of(grid, 'q'), id_of(grid, 'a'), id_of(grid, 'b'))
   expect grid.settle(:right, layer: 0) == Map.of_pairs([(p, Size(4)), (q, 3), (a, 2)])
-  expect layers_of(grid) == ["....p#...", "....pq...", "b....qa.."]
+  expect rows_of(grid) == ["....p#...|....pq...|b....qa.."]
   expect grid.settle(:right, layer: 0).is_empty()
   expect grid.settle(:right) == Map.of_pairs([(q, Size(2)), (a, 2), (b, 6)])
-  expect layers_of(grid) == ["....p#...", "....p..q.", "......bqa"]
+  expect rows_of(grid) == ["....p#...|....p..q.|......bqa"]
 }
 
 test "an empty level doesn't settle with its layer" {
-  var grid = Grid<Char>(5, 1, 3)
-  t = grid.place(Shape.parse_levels(["#", ".", "#"]), Pose(0, 0, 0), 't')
-  c = grid.place(crate, Pose(0, 0, 1), 'c')
-  grid.block(Cell(3, 0, 2))
+  var grid = grid_of(["t....|c....|t..#."])
+  (t, c) = (id_of(grid, 't'), id_of(grid, 'c'))
   expect grid.settle(:right, layer: 1) == Map.of_pairs([(c, Size(4))])
   expect grid.settle(:right, layer: 0) == Map.of_pairs([(t, Size(2))])
-  expect layers_of(grid) == ["..t..", "....c", "..t#."]
+  expect rows_of(grid) == ["..t..|....c|..t#."]
 }
 
 test "a piece that's only just reached stays, and one that's stuck holds the layer back" {
-  var grid = Grid<Char>(6, 2, 2)
-  p = grid.place(post, Pose(0, 0, 0), 'p')
-  q = grid.place(post, Pose(0, 1, 0), 'q')
-  _ = grid.place(crate, Pose(3, 0, 1), 'a')
-  b = grid.place(crate, Pose(1, 1, 1), 'b')
-  grid.block(Cell(3, 0, 0))
-  grid.block(Cell(3, 1, 1))
+  var grid = grid_of(["p..#..|p..a..", "q.....|qb.#.."])
+  (p, q, b) = (id_of(grid, 'p'), id_of(grid, 'q'), id_of(grid, 'b'))
   expect grid.settle(:right, layer: 0) == Map.of_pairs([(p, Size(2)), (q, 1), (b, 1)])
-  expect layers_of(grid) == ["..p#../.q....", "..pa../.qb#.."]
-}
-
-test "the warehouse in the README" {
-  var grid = Grid<Char>(8, 1, 2)
-  grid.block(Cell(6, 0))
-  t = grid.place(table, Pose(0, 0), 't')
-  c = grid.place(crate, Pose(1, 0), 'c')
-  h = grid.place(crate, Pose(4, 0, layer: 1), 'h')
-  expect layers_of(grid) == ["tct...#.", "ttt.h..."]
-  expect grid.push(c, :right) == [c, t]
-  expect grid.settle(:right, layer: 0) == Map.of_pairs([(t, Size(2)), (c, 2), (h, 2)])
-  expect layers_of(grid) == ["...tct#.", "...ttth."]
+  expect rows_of(grid) == ["..p#..|..pa..", ".q....|.qb#.."]
 }
 
 // One push at a time, this would take 600 million steps.
