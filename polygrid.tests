@@ -17,6 +17,11 @@ test "an impossible size is refused" {
   expect Grid<Text>(2, 2, bad) fails BadSize { .. }
 }
 
+test "the message for an impossible size gives all three numbers" {
+  message = "{Grid<Text>(0, 2, 3).count()}" catch error { "{error}" }
+  expect message == "a grid can't be 0 by 2 with 3 layers"
+}
+
 test "a cell is blocked on one layer, until it's unblocked" {
   var grid = Grid<Text>(2, 2, layers: 2)
   grid.block(Cell(1, 0))

@@ -72,13 +72,23 @@ test "any other ASCII mark in a picture is refused, and named" {
 
 fn complaint(picture: Str) -> Text {
   _ = Shape.parse(picture) catch error { return "{error}" }
-  panic("the picture has a stray mark")
+  panic("the picture is refused")
 }
 
 test "a message shows the mark that it complains of" {
   expect complaint("#\t#") == "a shape is drawn with '#', '.' and spaces, and not with U+0009"
   expect complaint("#\u{a0}#").ends_with("not with U+00A0")
   expect complaint("#x#").ends_with("not with 'x'")
+}
+
+test "a picture with no squares says that it needs one" {
+  expect complaint("..") == "a shape needs at least one square"
+}
+
+test "a picture may start with a byte order mark, but can't have one or a lone CR inside" {
+  expect Shape.parse("\u{feff}##") == Shape.rectangle(2, 1)
+  expect complaint("#\u{feff}#").ends_with("U+FEFF")
+  expect complaint("#\r#").ends_with("U+000D")
 }
 
 test "any stray mark can be read from the message" (mark: Char) { expect_legible(mark) }
@@ -129,6 +139,27 @@ test "no squares are refused, and so are levels that are too far apart" {
   beyond =
     each(Square(far, 0, 1), Square(0, far, 1), Square(0, 0, far), Square(0, 0, Int.min_value()))
   expect Shape.of_squares([Square(0, 0, 0), beyond]) fails :too_large
+}
+
+test "a shape can be 2^56 across and be turned, whether it's made from points or from squares" {
+  across = 1 << 56
+  shape = Shape.of([Point(0, 0), Point(across - 1, 1)])
+  expect (shape.width, shape.height) == (across, 2)
+  expect Shape.of_squares([Square(0, 0, 5), Square(across - 1, 1, 5)]) == shape
+  turned = shape.rotated(:clockwise)
+  expect (turned.width, turned.height) == (2, across)
+  expect turned.points == [Point(1, 0), Point(0, across - 1)]
+
+  expect Shape.of([Point(0, 0), Point(across, 1)]) fails :too_large
+  expect Shape.of_squares([Square(0, 0, 5), Square(across, 1, 5)]) fails :too_large
+  expect "{ShapeError.too_large}" == "a shape can't be more than 2^56 squares across"
+}
+
+test "a turned tall shape keeps its empty level, and has its squares and points in order" {
+  turned = Shape.parse_levels(["#..\n...", "", "..#\n.##"]).rotated(:counterclockwise)
+  expect (turned.width, turned.height, turned.levels) == (2, 3, 3)
+  expect turned.squares() == [Square(0, 2, 0), Square(0, 0, 2), Square(1, 0, 2), Square(1, 1, 2)]
+  expect turned.points == [Point(0, 0), Point(1, 0), Point(1, 1), Point(0, 2)]
 }
 
 test "a quarter turn takes every level round the same box" (

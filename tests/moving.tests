@@ -73,3 +73,22 @@ test "a removed piece can't move, and holds up the moves that come with it" {
   expect grid.move_all(Map.of_pairs([(a, Pose(1, 0)), (b, Pose(0, 0))])) fails NoSuchPiece { id: b }
   expect rows_of(grid) == ["a.."]
 }
+
+test "of two moves that can't be made, the one that's given first is named" {
+  var grid = grid_of(["a.b"])
+  (a, b) = (id_of(grid, 'a'), id_of(grid, 'b'))
+  _ = grid.remove(b)
+  (a_first, b_first) = (
+    Map.of_pairs([(a, Pose(3, 0)), (b, Pose(1, 0))]),
+    Map.of_pairs([(b, Pose(1, 0)), (a, Pose(3, 0))]),
+  )
+
+  for (moves, message) in [
+    (a_first, "piece 0 can't move: the edge of the grid is in the way"),
+    (b_first, "piece 1 isn't on the grid"),
+  ] {
+    var outcome: Text = "moved"
+    grid.move_all(moves) catch failure { outcome = "{failure}" }
+    expect outcome == message and rows_of(grid) == ["a.."]
+  }
+}

@@ -63,6 +63,17 @@ test "when two pieces trade places, the pin goes with its piece" {
   expect rows_of(grid) == ["pa"] and grid.is_pinned(p) and not grid.is_pinned(a)
 }
 
+test "two pinned pieces trade places, and a push then names the other" {
+  var grid = grid_of(["apq.."])
+  (a, p, q) = (id_of(grid, 'a'), id_of(grid, 'p'), id_of(grid, 'q'))
+  for id in [p, q] { grid.pin(id) }
+  expect "{refused_push(edit grid, a, :right)}" == "piece 0 can't move: piece 1 is in the way"
+  grid.move_all(Map.of_pairs([(p, Pose(2, 0)), (q, Pose(1, 0))]))
+  expect grid.is_pinned(p) and grid.is_pinned(q)
+  expect "{refused_push(edit grid, a, :right)}" == "piece 0 can't move: piece 2 is in the way"
+  expect grid.settle(:right).is_empty() and rows_of(grid) == ["aqp.."]
+}
+
 test "a pin on one grid says nothing of another grid's piece with the same number" {
   var bag = grid_of(["a"]), chest = grid_of(["c"])
   (a, c) = (id_of(bag, 'a'), id_of(chest, 'c'))

@@ -102,6 +102,17 @@ test "a piece that's only just reached stays, and one that's stuck holds the lay
   expect rows_of(grid) == ["..p#..|..pa..", ".q....|.qb#.."]
 }
 
+test "a post that settles upward forces a step, which forces a crate two layers away" {
+  var grid = Grid<Char>(2, 9, 3)
+  grid.block(Cell(0, 2, 0))
+  p = grid.place(post, Pose(0, 8, 0), 'p')
+  s = grid.place(Shape.parse_levels(["#.", "##"]), Pose(0, 6, 1), 's')
+  a = grid.place(crate, Pose(1, 3, 2), 'a')
+  b = grid.place(crate, Pose(0, 0, 2), 'b')
+  expect grid.settle(:up, layer: 0) == Map.of_pairs([(p, Size(5)), (s, 4), (a, 2)])
+  expect grid.at(Cell(1, 1, 2)) == :piece(a) and grid.at(Cell(0, 0, 2)) == :piece(b)
+}
+
 // One push at a time, this would take 600 million steps.
 test "a post sweeps a long row of crates on another layer to the far edge" {
   count = 20_000

@@ -28,3 +28,15 @@ test "an undo brings back pieces and blocked cells, and a redo keeps the ids" {
   grid.restore(after)
   expect rows_of(grid) == ["bb."] and grid.ids() == [b]
 }
+
+test "a grid that's restored from another takes its size and its pins, but not its numbering" {
+  var grid = grid_of(["abc"])
+  var other = grid_of(["..|..", "..|.p"])
+  (replaced, p) = (grid.ids(), id_of(other, 'p'))
+  other.pin(p)
+  grid.restore(other)
+  expect rows_of(grid) == ["..|..", "..|.p"] and grid.ids() == [p] and grid.is_pinned(p)
+  expect grid.at(Cell(2, 0)) == :outside
+  expect replaced.all(id => grid.piece(id) is none)
+  expect "{put(edit grid, 0, 'd')}" == "piece 3"
+}
