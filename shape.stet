@@ -14,8 +14,8 @@ pub type Shape {
   pub readonly width: Size,
   pub readonly height: Size,
   pub readonly levels: Size = 1,
-  // A tall shape's squares, level by level. A flat one's are just its points, so it leaves this
-  // empty, and a copy of it has only one list to allocate.
+  // A tall shape's squares, level by level. A flat one's are just its points, so for speed it
+  // leaves this empty, and a copy of it has only one list to allocate.
   stacked: List<Square> = [],
 }
   claim @points.size > 0
@@ -57,27 +57,29 @@ fn legible(mark: Char) -> Text {
   if mark is '!'..='~' { "'{mark}'" } else { "U+{Int(mark).hex(4).upper_ascii()}" }
 }
 
-// Makes a flat shape from squares in any order. Only their positions relative to each other matter.
+// Makes a flat shape from points in any order. Only their positions relative to each other matter.
 pub fn Shape.of(points: [Point]) -> Shape fails ShapeError {
-  claim succeeds == (points.size > 0 and is_compact(points))
+  claim succeeds == (points.size > 0 and fit_in_a_box(on_first_level(points)))
   claim if fails error {
     error == if points.is_empty() { ShapeError.empty } else { :too_large }
   }
 
   claim if succeeds {
-    result.levels == 1 and any corner: Point { are_offsets(result.points, points, corner) }
+    result.levels == 1 and any corner: Square {
+      are_shifted(on_first_level(result.points), on_first_level(points), corner)
+    }
   }
 
+  // `of_squares` would make the same shape. This flat path stays for speed, since a long list of
+  // points is quicker to shift than one of squares.
   (left, width) = span(points.map(point => point.x))
   (top, height) = span(points.map(point => point.y))
-  var squares = points.map(point => Point(point.x - left, point.y - top))
-  squares.sort_by(point => (point.y, point.x))
-  squares.dedup()
-  prove are_offsets(squares, points, Point { x: left, y: top })
-  Shape { points: squares, width, height }
+  shifted = in_reading_order(points.map(point => Point(point.x - left, point.y - top)))
+  prove are_shifted(on_first_level(shifted), on_first_level(points), Square(left, top, 0))
+  Shape { points: shifted, width, height }
 }
 
-// The same for squares that each give their level. An empty level between two others is kept.
+// The same for squares, which each give their level. An empty level between two others is kept.
 pub fn Shape.of_squares(squares: [Square]) -> Shape fails ShapeError {
   claim succeeds == (squares.size > 0 and fit_in_a_box(squares))
   claim if fails error {
@@ -107,16 +109,30 @@ fn Shape.in_box(take squares: List<Square>, width: Size, height: Size, levels: S
     result.square_list().has(square) == (old squares).has(square)
   }
 
-  var stacked = squares
-  stacked.sort_by(square => (square.level, square.y, square.x))
-  stacked.dedup()
-  prove every square: Square { stacked.has(square) == (old squares).has(square) }
-  prove are_in_order(stacked) and fill_out(stacked, width, height, levels)
-  var points = stacked.map(square => square.point())
+  // For speed, a flat shape's squares aren't sorted, since it keeps only its points.
+  if levels > 1 {
+    squares.sort_by(square => (square.level, square.y, square.x))
+    squares.dedup()
+    prove are_in_order(squares)
+  }
+
+  prove every square: Square { squares.has(square) == (old squares).has(square) }
+  prove fill_out(squares, width, height, levels)
+  points = in_reading_order(squares.map(square => square.point()))
+  prove is_outline(points, squares)
+  Shape { points, width, height, levels, stacked: if levels == 1 { [] } else { squares } }
+}
+
+// Sorts some points, and drops any repeats.
+fn in_reading_order(take points: List<Point>) -> List<Point> {
+  claim every point: Point { result.has(point) == (old points).has(point) }
+  claim every j in 0..result.size {
+    every i in 0..j { reads_before(result[i], result[j]) }
+  }
+
   points.sort_by(point => (point.y, point.x))
   points.dedup()
-  prove is_outline(points, stacked)
-  Shape { points, width, height, levels, stacked: if levels == 1 { [] } else { stacked } }
+  points
 }
 
 // Returns the least of some numbers, and the length of the range that holds them all.
@@ -165,26 +181,12 @@ pub fn Shape.rectangle(width: Int, height: Int) -> Shape fails ShapeError {
       }
   }
 
-  if width < 1 or height < 1 { fail :empty }
-  if Size.of(width) is none or Size.of(height) is none { fail :too_large }
-  var points = List<Point>()
-  for y in 0..height {
-    invariant every point: Point {
-      points.has(point) == (0 <= point.x < width and 0 <= point.y < y)
-    }
-
-    for x in 0..width {
-      invariant every point: Point {
-        points.has(point)
-          == ((0 <= point.x < width and 0 <= point.y < y) or (0 <= point.x < x and point.y == y))
-      }
-
-      points.push(Point(x, y))
-    }
+  flat = Shape.box(width, height, 1)
+  prove every point: Point {
+    flat.points.has(point) == flat.square_list().has(point.on(0))
   }
 
-  prove points.has(Point(0, 0)) and points.has(Point(width - 1, height - 1))
-  Shape.of(points)
+  flat
 }
 
 // Makes a solid box, with the same rectangle on each level.
@@ -198,24 +200,27 @@ pub fn Shape.box(width: Int, height: Int, levels: Int) -> Shape fails ShapeError
       and result.height == height
       and result.levels == levels
       and every square: Square {
-        result.square_list().has(square)
-          == (0 <= square.x < width and 0 <= square.y < height and 0 <= square.level < levels)
+        result.square_list().has(square) == is_in_box(square, width, height, levels)
       }
   }
 
   if width < 1 or height < 1 or levels < 1 { fail :empty }
-  if Size.of(levels) is none { fail :too_large }
-  base = Shape.rectangle(width, height)
+  if Size.of(width) is none or Size.of(height) is none or Size.of(levels) is none {
+    fail :too_large
+  }
+
   var squares = List<Square>()
   for level in 0..levels {
-    for at, point in base.points {
-      invariant every square: Square {
-        squares.has(square)
-          == ((base.points.has(square.point()) and 0 <= square.level < level)
-            or (base.points[..at].has(square.point()) and square.level == level))
-      }
+    for y in 0..height {
+      for x in 0..width {
+        invariant every square: Square {
+          squares.has(square)
+            == (is_in_box(square, width, height, levels)
+              and comes_before(square, Square(x, y, level)))
+        }
 
-      squares.push(point.on(level))
+        squares.push(Square(x, y, level))
+      }
     }
   }
 
@@ -230,7 +235,7 @@ pub fn Shape.squares(self) -> List<Square> {
   if @levels == 1 { @points.map(point => point.on(0)) } else { @stacked }
 }
 
-// Returns the squares on one level, in reading order. The first level is 0.
+// Returns the points that have a square on one level, in reading order. The first level is 0.
 pub fn Shape.points_on(self, level: Int) -> List<Point> {
   claim every point: Point { result.has(point) == @square_list().has(point.on(level)) }
 
@@ -262,30 +267,23 @@ pub fn Shape.rotated(self, rotation: Rotation) -> Shape {
 
   claim result.levels == @levels
 
-  if @levels == 1 {
-    points = @points.map(point => @turn(point, rotation))
-    flat = Shape.of(points) catch _ {
-      panic("rotating a shape keeps its squares, and the lengths of its sides")
-    }
-
-    prove every point: Point { flat.points.has(point) == points.has(point) }
-    prove @turned_squares(rotation) == points.map(point => point.on(0))
-    proof same_points_same_squares(flat, points)
-    proof turned_squares_are_drawn(self, rotation, flat.square_list())
-    return flat
-  }
-
   (width, height) = if rotation is :unturned | :half_turn {
     (@width, @height)
   } else {
     (@height, @width)
   }
 
-  squares = @stacked.map(square => @turn(square.point(), rotation).on(square.level))
+  // For speed, this reads whichever list the shape keeps, and not the copy that `squares` makes.
+  squares = if @levels == 1 {
+    @points.map(point => @turn(point, rotation).on(0))
+  } else {
+    @stacked.map(square => @turn(square.point(), rotation).on(square.level))
+  }
+
   prove squares == @turned_squares(rotation)
-  tall = Shape.in_box(squares, width, height, @levels)
-  proof turned_squares_are_drawn(self, rotation, tall.square_list())
-  tall
+  turned = Shape.in_box(squares, width, height, @levels)
+  proof turned_squares_are_drawn(self, rotation, turned.square_list())
+  turned
 }
 
 // Returns the cells that the shape covers in a pose, in the order of its squares.
@@ -297,6 +295,7 @@ internal fn Shape.cells(self, pose: Pose) -> List<Cell> {
   claim result.size == @square_list().size and result.all_distinct(cell => cell)
   claim every i, square in @square_list() { @lands_on(pose, square, result[i]) }
 
+  // For speed, this doesn't call `squares` either, since it runs each time that a piece moves.
   if @levels == 1 { return @points.map(point => @cell(pose, point.on(0))) }
   @stacked.map(square => @cell(pose, square))
 }
@@ -311,7 +310,7 @@ fn Shape.cell(self, pose: Pose, square: Square) -> Cell {
   Cell(pose.x + turned.x, pose.y + turned.y, pose.layer + square.level)
 }
 
-// Returns where a square ends up, measured from the corner of the rotated bounding box.
+// Returns where a point ends up, measured from the corner of the rotated bounding box.
 fn Shape.turn(self, point: Point, rotation: Rotation) -> Point {
   require 0 <= point.x < @width and 0 <= point.y < @height
 
@@ -337,11 +336,13 @@ spec fn are_in_order(squares: [Square]) -> Bool {
   }
 }
 
+pub spec fn is_in_box(square: Square, width: Int, height: Int, levels: Int) -> Bool {
+  0 <= square.x < width and 0 <= square.y < height and 0 <= square.level < levels
+}
+
 // Whether some squares are inside a box, and touch each of its six sides.
 spec fn fill_out(squares: [Square], width: Int, height: Int, levels: Int) -> Bool {
-  (every square in squares {
-    0 <= square.x < width and 0 <= square.y < height and 0 <= square.level < levels
-  })
+  (every square in squares { is_in_box(square, width, height, levels) })
     and (any square in squares { square.x == 0 })
     and (any square in squares { square.y == 0 })
     and (any square in squares { square.level == 0 })
@@ -363,31 +364,12 @@ pub spec fn Shape.square_list(self) -> [Square] {
 
   claim result.size > 0 and fill_out(result, @width, @height, @levels)
 
-  if @levels == 1 { @points.map(point => point.on(0)) } else { @stacked }
+  if @levels == 1 { on_first_level(@points) } else { @stacked }
 }
 
-// Whether some points fit in a box whose sides are Sizes.
-pub spec fn is_compact(points: [Point]) -> Bool {
-  every a in points {
-    every b in points { a.x - b.x < Size.largest() and a.y - b.y < Size.largest() }
-  }
-}
+pub spec fn on_first_level(points: [Point]) -> [Square] { points.map(point => point.on(0)) }
 
-// Whether the squares are just those points, measured from a corner.
-pub spec fn are_offsets(squares: [Point], points: [Point], corner: Point) -> Bool {
-  (every square in squares {
-    any point in points { is_offset(square, point, corner) }
-  })
-    and every point in points {
-      any square in squares { is_offset(square, point, corner) }
-    }
-}
-
-spec fn is_offset(square: Point, point: Point, corner: Point) -> Bool {
-  point.x == corner.x + square.x and point.y == corner.y + square.y
-}
-
-// The same three for squares that have levels.
+// Whether some squares fit in a box whose sides are Sizes.
 pub spec fn fit_in_a_box(squares: [Square]) -> Bool {
   every a in squares {
     every b in squares {
@@ -398,6 +380,7 @@ pub spec fn fit_in_a_box(squares: [Square]) -> Bool {
   }
 }
 
+// Whether the squares are just the given ones, measured from a corner.
 pub spec fn are_shifted(squares: [Square], given: [Square], corner: Square) -> Bool {
   (every square in squares {
     any each in given { is_shifted(square, each, corner) }
@@ -408,7 +391,8 @@ pub spec fn are_shifted(squares: [Square], given: [Square], corner: Square) -> B
 }
 
 spec fn is_shifted(square: Square, given: Square, corner: Square) -> Bool {
-  is_offset(square.point(), given.point(), corner.point())
+  given.x == corner.x + square.x
+    and given.y == corner.y + square.y
     and given.level == corner.level + square.level
 }
 

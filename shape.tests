@@ -1,4 +1,4 @@
-test "a picture, a list of squares and a rectangle can make the same shape" {
+test "a picture, a list of points and a rectangle can make the same shape" {
   bar = Shape.rectangle(2, 1)
   expect bar.points == [Point(0, 0), Point(1, 0)] and bar.width == 2 and bar.height == 1
   expect Shape.parse("##") == bar
@@ -21,7 +21,7 @@ test "a bad shape is refused" {
   expect Shape.of([Point(Int.min_value(), 0), Point(Int.max_value(), 0)]) fails :too_large
 }
 
-test "squares can be given at the ends of Int's range" {
+test "points can be given at the ends of Int's range" {
   expect Shape.of([Point(Int.min_value(), Int.max_value())]) == Shape.parse("#")
 }
 
@@ -49,18 +49,18 @@ test "two rotations add up" {
 test "a picture has a square for each #" (rows: List<List<Bool>>) {
   gap = each(".", " ")
   picture = rows.map(row => row.map(is_square => if is_square { "#" } else { gap }).join(""))
-  var squares = List<Point>()
+  var points = List<Point>()
   for y, row in rows {
     for x, is_square in row {
-      if is_square { squares.push(Point(x, y)) }
+      if is_square { points.push(Point(x, y)) }
     }
   }
 
   text = picture.join(each("\n", "\r\n"))
-  if squares.is_empty() {
+  if points.is_empty() {
     expect Shape.parse(text) fails :empty
   } else {
-    expect Shape.parse(text) == Shape.of(squares)
+    expect Shape.parse(text) == Shape.of(points)
   }
 }
 

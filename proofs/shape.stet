@@ -14,18 +14,6 @@ proof fn same_squares_are_shifted(
   claim are_shifted(same, given, corner)
 }
 
-// A flat shape's squares are its points, on level 0.
-proof fn same_points_same_squares(shape: Shape, points: [Point]) {
-  require shape.levels == 1 and every point: Point { shape.points.has(point) == points.has(point) }
-  claim every square: Square {
-    shape.square_list().has(square) == points.map(point => point.on(0)).has(square)
-  }
-
-  prove every square: Square {
-    shape.square_list().has(square) == (square.level == 0 and shape.points.has(square.point()))
-  }
-}
-
 spec fn Shape.turned_squares(self, rotation: Rotation) -> [Square] {
   @square_list().map(square => @turn(square.point(), rotation).on(square.level))
 }
