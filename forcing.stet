@@ -137,13 +137,6 @@ fn Grid.limit_shortfall(self, id: PieceId, direction: Direction, goal: Size, edi
   }
 }
 
-// How far a goal falls short of the horizon. This isn't generic, for the same reason as piece_in.
-fn shortfall_of(goal: Size) -> Size {
-  proved require goal <= horizon
-
-  horizon - goal
-}
-
 // Returns the other piece that each of a piece's cells would run into, if any, and how soon.
 fn Grid.gaps_ahead(self, id: PieceId, direction: Direction) -> List<Slide> {
   proved require @pieces.has(id)

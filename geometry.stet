@@ -87,6 +87,12 @@ pub fn Pose.new(x: Int, y: Int, layer: Int = 0, rotation: Rotation = :unturned) 
   Pose { x, y, layer, rotation }
 }
 
+// Whether the cells of any shape in this pose have coordinates that fit in an Int. They're found by
+// adding a Size to the pose's own, so those need no lower bound.
+internal spec fn Pose.cannot_overflow(self) -> Bool {
+  @x <= Size.largest() and @y <= Size.largest() and @layer <= Size.largest()
+}
+
 internal fn Pose.slid(self, direction: Direction, distance: Size) -> Pose {
   proved require -Size.largest() <= @x <= Size.largest() and -Size.largest() <= @y <= Size.largest()
 

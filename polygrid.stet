@@ -5,6 +5,7 @@ pub module
 must only panic explicitly
 
 part forcing
+part guards
 part moving
 part pinning
 part pushing
@@ -33,7 +34,7 @@ pub type Square = geometry.Square
 
 // A shape, and where it lies.
 pub type Piece { pub readonly shape: Shape, pub readonly pose: Pose }
-  claim @pose.x <= Size.largest() and @pose.y <= Size.largest() and @pose.layer <= Size.largest()
+  claim @pose.cannot_overflow()
 
 Piece is Equal
 
@@ -92,24 +93,6 @@ pub type Grid<T: Owned> {
     every other, _ in @pieces { id == other or id.number != other.number }
   }
   claim every pub method except [value] { @next_number >= old @next_number }
-
-// Grid's methods use these two in place of `@pieces[id]`. A caller's release checks generic code
-// again, and rejects any guard there that needs a claim to prove it. It leaves a guard in code that
-// isn't generic to the package's own proof.
-fn piece_in(pieces: Map<PieceId, Piece>, id: PieceId) -> read Piece {
-  proved require pieces.has(id)
-
-  pieces[id]
-}
-
-fn set_pose(edit pieces: Map<PieceId, Piece>, id: PieceId, pose: Pose) {
-  proved require pieces.has(id)
-  proved require pose.x <= Size.largest()
-    and pose.y <= Size.largest()
-    and pose.layer <= Size.largest()
-
-  pieces[id].pose = pose
-}
 
 // Something that's in the way.
 pub type Obstacle = edge | blocked(Cell) | piece(PieceId)

@@ -288,9 +288,7 @@ pub fn Shape.rotated(self, rotation: Rotation) -> Shape {
 
 // Returns the cells that the shape covers in a pose, in the order of its squares.
 internal fn Shape.cells(self, pose: Pose) -> List<Cell> {
-  proved require pose.x <= Size.largest()
-    and pose.y <= Size.largest()
-    and pose.layer <= Size.largest()
+  proved require pose.cannot_overflow()
   claim every cell: Cell { result.has(cell) == @covers(pose, cell) }
   claim result.size == @square_list().size and result.all_distinct(cell => cell)
   claim every i, square in @square_list() { @lands_on(pose, square, result[i]) }
@@ -302,9 +300,7 @@ internal fn Shape.cells(self, pose: Pose) -> List<Cell> {
 
 fn Shape.cell(self, pose: Pose, square: Square) -> Cell {
   require 0 <= square.x < @width and 0 <= square.y < @height and 0 <= square.level < @levels
-  proved require pose.x <= Size.largest()
-    and pose.y <= Size.largest()
-    and pose.layer <= Size.largest()
+  proved require pose.cannot_overflow()
 
   turned = @turn(square.point(), pose.rotation)
   Cell(pose.x + turned.x, pose.y + turned.y, pose.layer + square.level)

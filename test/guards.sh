@@ -1,7 +1,7 @@
 #!/bin/sh
 # A caller's release rejects a guard in the package's generic code if its proof needs a claim,
 # though the package's own release accepts it. This finds any such guard in seconds. To mend one,
-# move it to a function that isn't generic, like piece_in. slow/release.sh makes the real releases.
+# move it to a function in guards.stet. slow/release.sh makes the real releases.
 
 set -eu
 report=$(stet check -v polygrid.stet 2>&1) || { echo "$report"; exit 1; }
