@@ -10,10 +10,12 @@ part moving
 part pinning
 part pushing
 part settling
+part sliding
 part proofs/forcing
 part proofs/pushing
 part proofs/repeating
 part proofs/settling
+part proofs/sliding
 
 import ./board as boards { Board }
 import ./geometry

@@ -26,15 +26,12 @@ pub fn Grid.push(edit self, id: PieceId, direction: Direction) -> List<PieceId>
   claim if succeeds { result[0] == id and result.all_distinct(member => member) }
 
   group = @push_group(id, direction)
-  var moves = Map<PieceId, Pose>()
-  for at, member in group {
-    invariant every other: PieceId { moves.has(other) == group[..at].has(other) }
-    invariant every other, to in moves { is_slid(to, @pieces[other].pose, direction, 1) }
 
-    moves[member] = piece_in(@pieces, member).pose.slid(direction, 1)
-  }
-
-  proof group_has_room(self, group, direction, moves)
+  // This is `slide` by one cell each, but for speed it makes no Map of the distances.
+  moves = Map.of(group, member => (member, @slid_pose(member, direction, 1)))
+  spec plan = Plan { listed: Map(), pushed: group }
+  proof one_step_keeps_order(self, group, direction, plan)
+  proof run_has_room(self, direction, plan, moves)
   @apply(moves)
   group
 }
@@ -57,12 +54,14 @@ pub fn Grid.push_group(self, id: PieceId, direction: Direction) -> List<PieceId>
   proof stopped_push_has_no_group(self, id, direction)
   if not @pieces.has(id) { fail NoSuchPiece { id } }
   if @is_pinned(id) { fail Stuck { piece: id, obstacle: :piece(id) } }
-  var group: List<PieceId> = [id], members = Set.of([id]), next = 0
+
+  // The Set leaves out the pushed piece, so it allocates nothing if that one moves alone.
+  var group: List<PieceId> = [id], others = Set<PieceId>(), next = 0
   while next < group.size {
     decreases @pieces.size - next
     invariant group.all_distinct(member => member)
     invariant 0 <= next <= group.size and group.has(id) and group[0] == id
-    invariant every other: PieceId { members.has(other) == group.has(other) }
+    invariant every other: PieceId { group.has(other) == (other == id or others.has(other)) }
     invariant every member in group { @pieces.has(member) and @forces(id, direction, member) }
     invariant every member in group { not @is_pinned(member) }
     invariant every member in group[..next] { @has_way(member, direction, group) }
@@ -72,9 +71,9 @@ pub fn Grid.push_group(self, id: PieceId, direction: Direction) -> List<PieceId>
     ahead = @pieces_ahead(group[next], direction)
     for other in ahead {
       invariant group.all_distinct(member => member)
-      invariant every each: PieceId { members.has(each) == group.has(each) }
+      invariant every each: PieceId { group.has(each) == (each == id or others.has(each)) }
 
-      if members.add(other) { group.push(other) }
+      if other != id and others.add(other) { group.push(other) }
     }
 
     prove before.is_prefix_of(group)
@@ -197,26 +196,5 @@ spec fn Grid.is_passable(self, cell: Cell, id: PieceId, group: [PieceId]) -> Boo
 spec fn Grid.can_slide(self, group: [PieceId], direction: Direction) -> Bool {
   every member in group {
     @pieces.has(member) and not @is_pinned(member) and @has_way(member, direction, group)
-  }
-}
-
-// Whether a piece is that far from where it was in an earlier grid, or is in neither.
-pub spec fn Grid.has_slid(
-  self,
-  before: Grid<T>,
-  id: PieceId,
-  direction: Direction,
-  distance: Int,
-) -> Bool {
-  was = before.piece(id) else return @piece(id) is none
-  @piece(id) is some(piece) and is_slid(piece.pose, was.pose, direction, distance)
-}
-
-spec fn is_slid(to: Pose, from: Pose, direction: Direction, distance: Int) -> Bool {
-  to.layer == from.layer and to.rotation == from.rotation and match direction {
-    :up => to.x == from.x and to.y == from.y - distance
-    :down => to.x == from.x and to.y == from.y + distance
-    :left => to.x == from.x - distance and to.y == from.y
-    :right => to.x == from.x + distance and to.y == from.y
   }
 }

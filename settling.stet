@@ -35,29 +35,6 @@ pub fn Grid.settle(edit self, direction: Direction, layer: Int? = none) -> Map<P
   distances
 }
 
-fn Grid.slide(edit self, direction: Direction, distances: Map<PieceId, Size>) {
-  proved require every id, _ in distances { @pieces.has(id) }
-  proved require @has_clear_run(direction, distances)
-  claim @is_slid_from(old self, direction, distances)
-
-  var moves = Map<PieceId, Pose>()
-  for id, distance in distances {
-    invariant every other: PieceId {
-      moves.has(other) == (distances.has(other) and not _rest.has(other))
-    }
-
-    invariant every other, to in moves {
-      @pieces.has(other) and is_slid(to, @pieces[other].pose, direction, distances[other])
-    }
-
-    proof pose_is_inside(self, id)
-    moves[id] = piece_in(@pieces, id).pose.slid(direction, distance)
-  }
-
-  proof run_has_room(self, direction, distances, moves)
-  @apply(moves)
-}
-
 // Returns how far settling takes each piece, leaving out those that stay.
 fn Grid.settled_distances(self, direction: Direction, layer: Int?) -> Map<PieceId, Size> {
   claim every id, distance in result { distance > 0 and @pieces.has(id) }
@@ -254,24 +231,6 @@ pub spec fn Grid.keeps_up(
   }
 }
 
-// Whether the pieces can slide that far without passing through anything. Each of their cells has
-// to end up behind all that was ahead of it: the edge, the blocked cells and the pieces. A pinned
-// piece can't slide at all.
-pub spec fn Grid.has_clear_run(self, direction: Direction, distances: Map<PieceId, Size>) -> Bool {
-  (every id in @pinned { (distances.get(id) else 0) == 0 }) and every from: Cell {
-    every to: Cell {
-      if @at(from) is :piece(id) and to.is_ahead_of(from, direction) {
-        end = from.along(direction) + (distances.get(id) else 0)
-        match @at(to) {
-          :empty => true
-          :outside | :blocked => end < to.along(direction)
-          :piece(other) => end < to.along(direction) + (distances.get(other) else 0)
-        }
-      }
-    }
-  }
-}
-
 // Whether no piece on the layer can be pushed that way.
 pub spec fn Grid.is_at_rest(self, direction: Direction, layer: Int?) -> Bool {
   every id: PieceId {
@@ -295,17 +254,6 @@ spec fn Grid.are_furthest(
   }
 }
 
-// Whether this grid is the earlier one with its pieces slid that far, and nothing else changed.
-pub spec fn Grid.is_slid_from(
-  self,
-  before: Grid<T>,
-  direction: Direction,
-  distances: Map<PieceId, Size>,
-) -> Bool {
-  @has_contents_of(before)
-    and every id: PieceId { @has_slid(before, id, direction, distances.get(id) else 0) }
-}
-
 // Whether a plan has every piece of a group stop in time.
 spec fn Grid.fits(self, plan: Plan, direction: Direction, group: [PieceId]) -> Bool {
   every id in group { @stops_in_time(id, plan, direction) }
@@ -319,14 +267,6 @@ spec fn Grid.stops_in_time(self, id: PieceId, plan: Plan, direction: Direction) 
       @stays_behind(cell, @stop_ahead(cell, direction), plan, direction)
     }
   }
-}
-
-spec fn Grid.stays_behind(self, from: Cell, to: Cell, plan: Plan, direction: Direction) -> Bool {
-  from.along(direction) + travel(@at(from), plan) < to.along(direction) + travel(@at(to), plan)
-}
-
-spec fn travel(occupant: Occupant, plan: Plan) -> Int {
-  if occupant is :piece(id) { plan.distance(id) } else { 0 }
 }
 
 // Returns the first cell that isn't empty, of those ahead of one on the grid.

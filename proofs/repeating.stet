@@ -130,23 +130,3 @@ proof fn laggards_can_slide<T: Owned>(
     occupant_came(start, grid, direction, distances, cell.step(direction))
   }
 }
-
-// What's in a cell was as far behind it as it went, and a wall was there all along.
-proof fn occupant_came<T: Owned>(
-  before: Grid<T>,
-  after: Grid<T>,
-  direction: Direction,
-  distances: Map<PieceId, Size>,
-  cell: Cell,
-) {
-  require after.is_slid_from(before, direction, distances)
-  claim match after.at(cell) {
-    :empty => true
-    :outside | :blocked => before.at(cell) == after.at(cell)
-    :piece(id) => before.slides_onto(id, direction, distances.get(id) else 0, cell)
-  }
-
-  if after.at(cell) is :piece(id) {
-    cells_slide(before, id, direction, distances.get(id) else 0, after.pieces[id].pose)
-  }
-}

@@ -14,6 +14,15 @@ proof fn same_squares_are_shifted(
   claim are_shifted(same, given, corner)
 }
 
+// The cell that a square lands on, for a lemma that has to name it.
+internal spec fn Shape.cell_of(self, pose: Pose, square: Square) -> Cell {
+  require Int.min_value() <= @column(pose, square) <= Int.max_value()
+  require Int.min_value() <= @row(pose, square) <= Int.max_value()
+  require Int.min_value() <= pose.layer + square.level <= Int.max_value()
+
+  Cell { x: @column(pose, square), y: @row(pose, square), layer: pose.layer + square.level }
+}
+
 spec fn Shape.turned_squares(self, rotation: Rotation) -> [Square] {
   @square_list().map(square => @turn(square.point(), rotation).on(square.level))
 }
