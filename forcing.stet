@@ -23,9 +23,9 @@ fn Grid.within_reach(self, pushed: [PieceId], direction: Direction) -> List<Piec
       invariant group.all_distinct(member => member) and before.is_prefix_of(group)
       invariant every id: PieceId { members.has(id) == group.has(id) }
       invariant every member in group { @pieces.has(member) }
-      invariant every done in gaps[..at] { group.has(done.piece) }
+      invariant every done in gaps[..at] { group.has(done.ahead) }
 
-      if members.add(gap.piece) { group.push(gap.piece) }
+      if members.add(gap.ahead) { group.push(gap.ahead) }
     }
 
     prove every id in before { group.has(id) }
@@ -120,39 +120,44 @@ fn Grid.limit_shortfall(self, id: PieceId, direction: Direction, goal: Size, edi
 
   claim every other: PieceId {
     if limits.restrict(other) and not (old limits).restrict(other) {
-      other == id or any gap: Slide { @has_gap(id, direction, gap) and gap.piece == other }
+      other == id or any gap: Gap { @has_gap(id, direction, gap) and gap.ahead == other }
     }
   }
 
-  limits.add(Slide { piece: id, distance: shortfall_of(goal) }, none)
+  limits.cap(id, shortfall_of(goal))
   spec before = limits
   gaps = @gaps_ahead(id, direction)
   for at, gap in gaps {
     invariant every plan: Plan {
       limits.allow(plan)
-        == (before.allow(plan) and every done in gaps[..at] { plan.keeps_to(done, id) })
+        == (before.allow(plan) and every done in gaps[..at] {
+          plan.distance(done.ahead) <= plan.distance(id) + done.size
+        })
     }
 
-    limits.add(gap, id)
+    limits.tether(gap.ahead, leader: id, slack: gap.size)
   }
 }
 
-// Returns the other piece that each of a piece's cells would run into, if any, and how soon.
-fn Grid.gaps_ahead(self, id: PieceId, direction: Direction) -> List<Slide> {
-  proved require @pieces.has(id)
-  claim every gap: Slide { result.has(gap) == @has_gap(id, direction, gap) }
-  claim every gap in result { @pieces.has(gap.piece) and gap.distance <= horizon }
+// A run of empty cells, which may be none at all, and the piece that's just ahead of it.
+data Gap { size: Size, ahead: PieceId }
 
-  var gaps = List<Slide>()
+// Returns the other piece that each of a piece's cells would run into, if any, and how soon.
+fn Grid.gaps_ahead(self, id: PieceId, direction: Direction) -> List<Gap> {
+  proved require @pieces.has(id)
+  claim every gap: Gap { result.has(gap) == @has_gap(id, direction, gap) }
+  claim every gap in result { @pieces.has(gap.ahead) and gap.size <= horizon }
+
+  var gaps = List<Gap>()
   cells = piece_in(@pieces, id).cells()
   for at, cell in cells {
-    invariant every gap: Slide {
+    invariant every gap: Gap {
       gaps.has(gap)
-        == (gap.piece != id and any done in cells[..at] { @is_gap(done, direction, gap) })
+        == (gap.ahead != id and any done in cells[..at] { @is_gap(done, direction, gap) })
     }
 
-    (distance, obstacle) = @look_ahead(cell, direction)
-    if obstacle is :piece(leader) and leader != id { gaps.push(Slide { piece: leader, distance }) }
+    (size, obstacle) = @look_ahead(cell, direction)
+    if obstacle is :piece(ahead) and ahead != id { gaps.push(Gap { size, ahead }) }
   }
 
   gaps
@@ -161,18 +166,18 @@ fn Grid.gaps_ahead(self, id: PieceId, direction: Direction) -> List<Slide> {
 // The claims are written in terms of these definitions, which are never compiled.
 
 // Whether the first thing ahead of a cell is that piece, after that many empty cells.
-spec fn Grid.is_gap(self, from: Cell, direction: Direction, gap: Slide) -> Bool {
+spec fn Grid.is_gap(self, from: Cell, direction: Direction, gap: Gap) -> Bool {
   stop = @stop_ahead(from, direction)
-  @at(stop) == :piece(gap.piece) and stop.is_past(from, direction, gap.distance + 1)
+  @at(stop) == :piece(gap.ahead) and stop.is_past(from, direction, gap.size + 1)
 }
 
-spec fn Grid.has_gap(self, id: PieceId, direction: Direction, gap: Slide) -> Bool {
-  gap.piece != id and any cell: Cell { @at(cell) == :piece(id) and @is_gap(cell, direction, gap) }
+spec fn Grid.has_gap(self, id: PieceId, direction: Direction, gap: Gap) -> Bool {
+  gap.ahead != id and any cell: Cell { @at(cell) == :piece(id) and @is_gap(cell, direction, gap) }
 }
 
 spec fn Grid.meets_only(self, id: PieceId, direction: Direction, group: [PieceId]) -> Bool {
-  every gap: Slide {
-    if @has_gap(id, direction, gap) { group.has(gap.piece) }
+  every gap: Gap {
+    if @has_gap(id, direction, gap) { group.has(gap.ahead) }
   }
 }
 
@@ -183,8 +188,8 @@ spec fn Grid.is_self_contained(self, group: [PieceId], direction: Direction) -> 
 
 // Whether a plan has the pieces ahead of one go far enough to stay ahead. It may still meet a wall.
 spec fn Grid.is_given_way(self, id: PieceId, plan: Plan, direction: Direction) -> Bool {
-  every gap: Slide {
-    if @has_gap(id, direction, gap) { plan.distance(id) <= gap.distance + plan.distance(gap.piece) }
+  every gap: Gap {
+    if @has_gap(id, direction, gap) { plan.distance(id) <= gap.size + plan.distance(gap.ahead) }
   }
 }
 

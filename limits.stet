@@ -1,26 +1,29 @@
-// How far pieces can slide, given the gaps ahead of them. A piece goes no further than its gap to a
-// wall, and no further than its gap to another piece plus that one's own distance.
+// Upper limits on how far pieces go, and the search for the furthest distances that keep to them.
+// It knows nothing of cells or of which way is ahead.
 
 must only panic explicitly
 
 import ./board { PieceId }
 
-// No grid is longer than this.
+// No grid is longer than this, so no gap or slide is either.
 internal const horizon = Size.max_items()
 
-internal data Slide { piece: PieceId, distance: Size }
+// A piece, and the most that it may go.
+data Cap { piece: PieceId, distance: Size }
 
-fn is_shorter(a: Slide, b: Slide) -> Bool { a.distance < b.distance }
+fn is_shorter(a: Cap, b: Cap) -> Bool { a.distance < b.distance }
+
+// A piece, and how much further than its leader it may go.
+data Follower { piece: PieceId, slack: Size }
 
 internal type Limits {
-  // The gaps to the edge or a blocked cell.
-  walls: Heap<Slide> = Heap(),
-  // For each piece, the gaps to it from the pieces behind.
-  followers: Map<PieceId, List<Slide>> = Map(),
+  caps: Heap<Cap> = Heap(),
+  // Each key is a leader.
+  followers: Map<PieceId, List<Follower>> = Map(),
 }
-  claim is_heap(@walls.items(), is_shorter)
-  claim every _, gaps in @followers {
-    every gap in gaps { gap.distance <= Size.max_items() }
+  claim is_heap(@caps.items(), is_shorter)
+  claim every _, list in @followers {
+    every follower in list { follower.slack <= horizon }
   }
 
 internal fn Limits.new() -> Limits {
@@ -30,27 +33,33 @@ internal fn Limits.new() -> Limits {
   Limits {}
 }
 
-// Notes a gap to the leader, or to a wall if there's none.
-internal fn Limits.add(edit self, gap: Slide, leader: PieceId?) {
-  proved require gap.distance <= Size.max_items()
+// Keeps a piece from going further than a distance.
+internal fn Limits.cap(edit self, piece: PieceId, distance: Size) {
   claim every plan: Plan {
-    @allow(plan) == ((old self).allow(plan) and plan.keeps_to(gap, leader))
+    @allow(plan) == ((old self).allow(plan) and plan.distance(piece) <= distance)
   }
 
-  claim every id: PieceId {
-    @restrict(id) == ((old self).restrict(id) or id == gap.piece)
-  }
+  claim every id: PieceId { @restrict(id) == ((old self).restrict(id) or id == piece) }
 
-  if leader is some(id) {
-    @followers.get_or_insert(id, []).push(gap)
-  } else {
-    @walls.push(gap, is_shorter)
-  }
+  @caps.push(Cap { piece, distance }, is_shorter)
 }
 
-// Returns how far each piece can go, leaving out any that no wall holds back. That's a shortest
-// path from the walls, which Dijkstra's algorithm finds without repeating pushes, even among
-// interlocked pieces.
+// Keeps a piece from going further than a leader does, plus some slack.
+internal fn Limits.tether(edit self, piece: PieceId, leader: PieceId, slack: Size) {
+  proved require slack <= horizon
+  claim every plan: Plan {
+    @allow(plan)
+      == ((old self).allow(plan) and plan.distance(piece) <= plan.distance(leader) + slack)
+  }
+
+  claim every id: PieceId { @restrict(id) == ((old self).restrict(id) or id == piece) }
+
+  @followers.get_or_insert(leader, []).push(Follower { piece, slack })
+}
+
+// Returns how far each piece can go, leaving out any that no cap holds back. That's a shortest path
+// from the caps, which Dijkstra's algorithm finds without repeating pushes, even among interlocked
+// pieces.
 internal fn Limits.furthest(take self) -> Map<PieceId, Size> {
   proved require @are_bounded()
 
@@ -68,43 +77,42 @@ internal fn Limits.furthest(take self) -> Map<PieceId, Size> {
   claim terminates
 
   spec all = self
-  Limits { walls, followers: behind } = take self
-  var queue = walls, followers = behind, distances = Map<PieceId, Size>()
-  while queue.pop(is_shorter) is some(limit) {
+  Limits { caps, followers: by_leader } = take self
+  var queue = caps, followers = by_leader, distances = Map<PieceId, Size>()
+  while queue.pop(is_shorter) is some(shortest) {
     decreases (followers.size, queue.size)
     invariant is_heap(queue.items(), is_shorter)
     invariant every id: PieceId {
       distances.has(id) or followers.get(id) == all.followers.get(id)
     }
 
-    invariant every slide in queue.items() { all.imply(slide) }
-    invariant every piece, distance in distances { all.imply(Slide { piece, distance }) }
-    invariant every slide in queue.items() {
-      every _, distance in distances { distance <= slide.distance }
+    invariant every cap in queue.items() { all.imply(cap) }
+    invariant every piece, distance in distances { all.imply(Cap { piece, distance }) }
+    invariant every cap in queue.items() {
+      every _, distance in distances { distance <= cap.distance }
     }
 
     invariant all.are_noted(queue.items(), distances)
 
-    if distances.has(limit.piece) { continue }
+    if distances.has(shortest.piece) { continue }
 
     // The limits would let all the pieces that are left go this far, so the sums below fit.
-    prove all.allow(Plan { listed: distances, others: limit.distance })
-    prove limit.distance <= Size.max_items()
-    distances[limit.piece] = limit.distance
-    gaps = followers.swap_remove(limit.piece) else []
+    prove all.allow(Plan { listed: distances, others: shortest.distance })
+    prove shortest.distance <= horizon
+    distances[shortest.piece] = shortest.distance
+    led = followers.swap_remove(shortest.piece) else []
     spec before = queue.items()
-    for at, gap in gaps {
+    for at, follower in led {
       invariant is_heap(queue.items(), is_shorter)
-      invariant every slide in before { queue.items().has(slide) }
-      invariant every slide in queue.items() {
-        all.imply(slide) and limit.distance <= slide.distance
+      invariant every cap in before { queue.items().has(cap) }
+      invariant every cap in queue.items() { all.imply(cap) and shortest.distance <= cap.distance }
+
+      invariant every done in led[..at] {
+        is_noted(done.piece, shortest.distance + done.slack, queue.items(), distances)
       }
 
-      invariant every done in gaps[..at] {
-        is_noted(done.piece, limit.distance + done.distance, queue.items(), distances)
-      }
-
-      queue.push(Slide { ..gap, distance: limit.distance + gap.distance }, is_shorter)
+      distance = shortest.distance + follower.slack
+      queue.push(Cap { piece: follower.piece, distance }, is_shorter)
     }
   }
 
@@ -129,10 +137,6 @@ internal spec fn Plan.distance(self, id: PieceId) -> Int {
 
 internal spec fn Plan.mirrored(self) -> Plan { Plan { ..self, is_mirrored: not @is_mirrored } }
 
-internal spec fn Plan.keeps_to(self, gap: Slide, leader: PieceId?) -> Bool {
-  @distance(gap.piece) <= gap.distance + if leader is some(id) { @distance(id) } else { 0 }
-}
-
 internal spec fn Plan.is_within(self, distances: Map<PieceId, Size>) -> Bool {
   every id, distance in distances { @distance(id) <= distance }
 }
@@ -144,47 +148,50 @@ internal spec fn Plan.extends(self, distances: Map<PieceId, Size>) -> Bool {
 }
 
 internal spec fn Limits.allow(self, plan: Plan) -> Bool {
-  (every gap in @walls.items() { plan.keeps_to(gap, none) }) and every leader, gaps in @followers {
-    every gap in gaps { plan.keeps_to(gap, leader) }
-  }
+  (every cap in @caps.items() { plan.distance(cap.piece) <= cap.distance })
+    and every leader, list in @followers {
+      every follower in list {
+        plan.distance(follower.piece) <= plan.distance(leader) + follower.slack
+      }
+    }
 }
 
 // Whether there's a limit on a piece.
 internal spec fn Limits.restrict(self, id: PieceId) -> Bool {
-  (any gap in @walls.items() { gap.piece == id }) or any _, gaps in @followers {
-    any gap in gaps { gap.piece == id }
+  (any cap in @caps.items() { cap.piece == id }) or any _, list in @followers {
+    any follower in list { follower.piece == id }
   }
 }
 
-// Whether no piece that has a limit could go further than a grid can be long.
+// Whether no piece that has a limit could go beyond the horizon.
 internal spec fn Limits.are_bounded(self) -> Bool {
   every plan: Plan {
     every id: PieceId {
-      if @allow(plan) and @restrict(id) { plan.distance(id) <= Size.max_items() }
+      if @allow(plan) and @restrict(id) { plan.distance(id) <= horizon }
     }
   }
 }
 
-// Whether the limits keep a piece from going further than that.
-spec fn Limits.imply(self, slide: Slide) -> Bool {
-  @restrict(slide.piece) and every plan: Plan {
-    if @allow(plan) { plan.distance(slide.piece) <= slide.distance }
+// Whether the limits keep a piece within that cap.
+spec fn Limits.imply(self, cap: Cap) -> Bool {
+  @restrict(cap.piece) and every plan: Plan {
+    if @allow(plan) { plan.distance(cap.piece) <= cap.distance }
   }
 }
 
-// Whether the search has taken in each gap to a wall, or to a piece whose distance is known.
-spec fn Limits.are_noted(self, queue: [Slide], distances: Map<PieceId, Size>) -> Bool {
-  (every gap in @walls.items() { is_noted(gap.piece, gap.distance, queue, distances) })
-    and every leader, gaps in @followers {
+// Whether the search has taken in each cap, and each follower of a piece whose distance is known.
+spec fn Limits.are_noted(self, queue: [Cap], distances: Map<PieceId, Size>) -> Bool {
+  (every cap in @caps.items() { is_noted(cap.piece, cap.distance, queue, distances) })
+    and every leader, list in @followers {
       if distances.get(leader) is some(distance) {
-        every gap in gaps {
-          is_noted(gap.piece, distance + gap.distance, queue, distances)
+        every follower in list {
+          is_noted(follower.piece, distance + follower.slack, queue, distances)
         }
       }
     }
 }
 
-spec fn is_noted(id: PieceId, bound: Int, queue: [Slide], distances: Map<PieceId, Size>) -> Bool {
+spec fn is_noted(id: PieceId, bound: Int, queue: [Cap], distances: Map<PieceId, Size>) -> Bool {
   if distances.get(id) is some(distance) { return distance <= bound }
-  any slide in queue { slide.piece == id and slide.distance <= bound }
+  any cap in queue { cap.piece == id and cap.distance <= bound }
 }

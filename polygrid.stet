@@ -19,7 +19,7 @@ part proofs/sliding
 
 import ./board as boards { Board }
 import ./geometry
-import ./limits { Limits, Plan, Slide, horizon }
+import ./limits { Limits, Plan, horizon }
 import ./shape as shapes
 
 pub type BadSize = boards.BadSize

@@ -110,7 +110,7 @@ fn Grid.free_distances(self, group: [PieceId], direction: Direction) -> Map<Piec
 
   prove every plan: Plan {
     every id: PieceId {
-      if @fits(plan, direction, group) and group.has(id) { plan.distance(id) < Size.max_items() }
+      if @fits(plan, direction, group) and group.has(id) { plan.distance(id) < horizon }
     }
   } by {
     stays_inside(self, plan, direction, group, id)
@@ -151,7 +151,7 @@ fn Grid.measure(self, id: PieceId, direction: Direction, edit limits: Limits) {
   }
 
   // A pinned piece is held as if it were right up against a wall.
-  if @is_pinned(id) { limits.add(Slide { piece: id, distance: 0 }, none) }
+  if @is_pinned(id) { limits.cap(id, 0) }
   spec before = limits
   cells = piece_in(@pieces, id).cells()
   for at, cell in cells {
@@ -162,11 +162,10 @@ fn Grid.measure(self, id: PieceId, direction: Direction, edit limits: Limits) {
         })
     }
 
-    (distance, obstacle) = @look_ahead(cell, direction)
-    gap = Slide { piece: id, distance }
+    (gap, obstacle) = @look_ahead(cell, direction)
     match obstacle {
-      :edge | :blocked(_) => limits.add(gap, none)
-      :piece(leader) => if leader != id { limits.add(gap, leader) }
+      :edge | :blocked(_) => limits.cap(id, gap)
+      :piece(ahead) => if ahead != id { limits.tether(id, leader: ahead, slack: gap) }
     }
   }
 }
@@ -176,7 +175,7 @@ fn Grid.look_ahead(self, from: Cell, direction: Direction) -> (Size, Obstacle) {
   proved require @board.contains(from)
   claim @stop_ahead(from, direction).is_past(from, direction, result.0 + 1)
   claim @obstacle_at(@stop_ahead(from, direction)) == result.1
-  claim result.0 <= Size.max_items()
+  claim result.0 <= horizon
 
   var cell = from
   for gap in 0..max(@width(), @height()) {

@@ -7,14 +7,14 @@ proof fn stop_is_gap<T: Owned>(grid: Grid<T>, direction: Direction, from: Cell) 
   claim if grid.at(from) is :piece(id)
       and grid.at(grid.stop_ahead(from, direction)) is :piece(other)
       and other != id {
-    any gap: Slide {
-      gap.piece == other and grid.has_gap(id, direction, gap) and grid.is_gap(from, direction, gap)
+    any gap: Gap {
+      gap.ahead == other and grid.has_gap(id, direction, gap) and grid.is_gap(from, direction, gap)
     }
   }
 
   stop = grid.stop_ahead(from, direction)
   if grid.at(from) is :piece(id) and grid.at(stop) is :piece(other) and other != id {
-    gap = Slide { piece: other, distance: stop.along(direction) - from.along(direction) - 1 }
+    gap = Gap { ahead: other, size: stop.along(direction) - from.along(direction) - 1 }
     prove grid.is_gap(from, direction, gap) and grid.has_gap(id, direction, gap)
   }
 }

@@ -49,7 +49,7 @@ proof fn stays_inside<T: Owned>(
 ) {
   require grid.is_self_contained(group, direction)
   require grid.fits(plan, direction, group) and group.has(id)
-  claim plan.distance(id) < Size.max_items()
+  claim plan.distance(id) < horizon
 
   piece = grid.pieces[id]
   from = piece.shape.cell_of(piece.pose, piece.shape.square_list()[0])
