@@ -4,17 +4,19 @@ pub module
 
 must only panic explicitly
 
-part forcing
+part gaps
 part guards
 part moving
 part pinning
 part pushing
 part settling
+part settling_tall
 part sliding
-part proofs/forcing
+part proofs/gaps
 part proofs/pushing
 part proofs/repeating
 part proofs/settling
+part proofs/settling_tall
 part proofs/sliding
 
 import ./board as boards { Board }

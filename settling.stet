@@ -170,25 +170,6 @@ fn Grid.measure(self, id: PieceId, direction: Direction, edit limits: Limits) {
   }
 }
 
-// Returns the number of empty cells ahead of a cell, and what comes after them.
-fn Grid.look_ahead(self, from: Cell, direction: Direction) -> (Size, Obstacle) {
-  proved require @board.contains(from)
-  claim @stop_ahead(from, direction).is_past(from, direction, result.0 + 1)
-  claim @obstacle_at(@stop_ahead(from, direction)) == result.1
-  claim result.0 <= horizon
-
-  var cell = from
-  for gap in 0..max(@width(), @height()) {
-    invariant @board.contains(cell) and cell.is_past(from, direction, gap)
-    invariant @stop_ahead(cell, direction) == @stop_ahead(from, direction)
-
-    cell = cell.step(direction)
-    if @obstacle_at(cell) is some(obstacle) { return (gap, obstacle) }
-  }
-
-  panic("a straight line reaches the edge")
-}
-
 // The claims are written in terms of these definitions, which are never compiled.
 
 // Whether a piece is on the grid, and has a cell on that layer if one is given.
@@ -266,20 +247,4 @@ spec fn Grid.stops_in_time(self, id: PieceId, plan: Plan, direction: Direction) 
       @stays_behind(cell, @stop_ahead(cell, direction), plan, direction)
     }
   }
-}
-
-// Returns the first cell that isn't empty, of those ahead of one on the grid.
-spec fn Grid.stop_ahead(self, from: Cell, direction: Direction) -> Cell {
-  decreases max(0, @width() + @height() - from.along(direction))
-  claim if @board.contains(from) {
-    result.is_ahead_of(from, direction) and @at(result) != :empty and every cell: Cell {
-      if cell.is_ahead_of(from, direction) and result.is_ahead_of(cell, direction) {
-        @at(cell) == :empty
-      }
-    }
-  }
-
-  if not @board.contains(from) { return from }
-  next = from.step(direction)
-  if @at(next) == :empty { @stop_ahead(next, direction) } else { next }
 }
