@@ -35,7 +35,9 @@ pub fn Grid.settle(edit self, direction: Direction, layer: Int? = none) -> Map<P
   distances
 }
 
-// Returns how far settling takes each piece, leaving out those that stay.
+// Returns how far settling takes each piece, leaving out those that stay. If all that the pushed
+// pieces could run into is pushed too, each just goes as far as it can. That's so when every layer
+// settles, or a layer of flat pieces does. Otherwise some pieces go only as far as they're forced.
 fn Grid.settled_distances(self, direction: Direction, layer: Int?) -> Map<PieceId, Size> {
   claim every id, distance in result { distance > 0 and @pieces.has(id) }
   claim @has_clear_run(direction, result)
@@ -47,38 +49,11 @@ fn Grid.settled_distances(self, direction: Direction, layer: Int?) -> Map<PieceI
 
   only = layer else return @free_distances(@pieces.keys(), direction)
   (pushed, is_flat) = @pieces_on(only)
+  if not is_flat { return @tall_layer_distances(pushed, direction, only) }
 
   // Flat pieces on one layer can only run into each other.
-  if is_flat {
-    proof flat_layer_is_self_contained(self, pushed, direction, only)
-    return @free_distances(pushed, direction)
-  }
-
-  // A push moves whatever is ahead, so the pushed pieces go as far as if every layer settled.
-  group = @within_reach(pushed, direction)
-  free = @free_distances(group, direction)
-  goals = free.filter((id, _) => piece_in(@pieces, id).has_cell_on(only))
-  prove every id: PieceId {
-    goals.get(id) == if @lies_on(id, layer) { free.get(id) } else { none }
-  }
-
-  distances = @forced_distances(group, direction, goals)
-  proof clear_run_gives_way(self, direction, free)
-  prove @meets_goals(Plan { listed: free }, group, direction, goals)
-  prove every id: PieceId {
-    if @lies_on(id, layer) { distances.get(id) == free.get(id) }
-  }
-
-  proof shorter_run_is_clear(self, group, direction, free, distances)
-  prove every rival: Map<PieceId, Size> {
-    if @has_clear_run(direction, rival) and @keeps_up(rival, distances, layer) {
-      @meets_goals(Plan { listed: rival }, group, direction, goals)
-    }
-  } by {
-    clear_run_gives_way(self, direction, rival)
-  }
-
-  distances
+  proof flat_layer_is_self_contained(self, pushed, direction, only)
+  @free_distances(pushed, direction)
 }
 
 // Returns the pieces that have a cell on a layer, and whether they're all flat.

@@ -2,6 +2,41 @@
 
 part of polygrid
 
+// Returns how far settling a layer takes each piece, given those that have a cell on it.
+fn Grid.tall_layer_distances(
+  self,
+  pushed: [PieceId],
+  direction: Direction,
+  layer: Int,
+) -> Map<PieceId, Size> {
+  proved require pushed.all_distinct(id => id)
+  proved require every id: PieceId { pushed.has(id) == @lies_on(id, layer) }
+  claim every id, distance in result { distance > 0 and @pieces.has(id) }
+  claim @has_clear_run(direction, result)
+  claim @are_furthest(result, direction, layer)
+  claim @are_forced(result, direction, layer)
+
+  // A push moves whatever is ahead, so the pushed pieces go as far as if every layer settled.
+  group = @within_reach(pushed, direction)
+  free = @free_distances(group, direction)
+  goals = @distances_on(layer, free)
+
+  // The others go just far enough to let them.
+  distances = @forced_distances(group, direction, goals)
+  proof least_run_settles_layer(self, group, direction, layer, free, goals, distances)
+  distances
+}
+
+// Keeps just the distances of the pieces that have a cell on a layer.
+fn Grid.distances_on(self, layer: Int, distances: Map<PieceId, Size>) -> Map<PieceId, Size> {
+  proved require every id, _ in distances { @pieces.has(id) }
+  claim every id: PieceId {
+    result.get(id) == if @lies_on(id, layer) { distances.get(id) } else { none }
+  }
+
+  distances.filter((id, _) => piece_in(@pieces, id).has_cell_on(layer))
+}
+
 // Returns the least that each piece of a group has to go, if some are to reach their goals. Those
 // that needn't move are left out.
 //
@@ -17,12 +52,7 @@ fn Grid.forced_distances(
   proved require @is_self_contained(group, direction)
   proved require every _, goal in goals { goal <= horizon }
   claim every id, distance in result { distance > 0 and group.has(id) }
-  claim @meets_goals(Plan { listed: result }, group, direction, goals)
-  claim every rival: Map<PieceId, Size> {
-    if @meets_goals(Plan { listed: rival }, group, direction, goals) {
-      every id, distance in result { distance <= (rival.get(id) else 0) }
-    }
-  }
+  claim @just_meets_goals(result, group, direction, goals)
 
   var limits = Limits()
   for at, id in group {
@@ -113,6 +143,7 @@ spec fn Grid.is_given_way(self, id: PieceId, plan: Plan, direction: Direction) -
   }
 }
 
+// Whether a plan takes each piece of a group to its goal, if it has one, and has it given way.
 spec fn Grid.meets_goals(
   self,
   plan: Plan,
@@ -123,4 +154,20 @@ spec fn Grid.meets_goals(
   every id in group {
     (goals.get(id) else 0) <= plan.distance(id) and @is_given_way(id, plan, direction)
   }
+}
+
+// Whether some distances meet the goals, and no others that do are shorter for any piece.
+spec fn Grid.just_meets_goals(
+  self,
+  distances: Map<PieceId, Size>,
+  group: [PieceId],
+  direction: Direction,
+  goals: Map<PieceId, Size>,
+) -> Bool {
+  @meets_goals(Plan { listed: distances }, group, direction, goals)
+    and every rival: Map<PieceId, Size> {
+      if @meets_goals(Plan { listed: rival }, group, direction, goals) {
+        every id, distance in distances { distance <= (rival.get(id) else 0) }
+      }
+    }
 }

@@ -2,6 +2,47 @@
 
 part of polygrid
 
+// If the layer's pieces have their distances in a clear run as their goals, the least run that
+// meets those is clear too. It takes them just as far, and the others only as far as they're
+// forced.
+proof fn least_run_settles_layer<T: Owned>(
+  grid: Grid<T>,
+  group: [PieceId],
+  direction: Direction,
+  layer: Int,
+  free: Map<PieceId, Size>,
+  goals: Map<PieceId, Size>,
+  least: Map<PieceId, Size>,
+) {
+  require grid.is_self_contained(group, direction) and grid.has_clear_run(direction, free)
+  require every id, distance in free { distance > 0 and group.has(id) }
+  require every id, distance in least { distance > 0 and group.has(id) }
+  require every id: PieceId {
+    goals.get(id) == if grid.lies_on(id, layer) { free.get(id) } else { none }
+  }
+
+  require grid.just_meets_goals(least, group, direction, goals)
+  claim grid.has_clear_run(direction, least) and grid.are_forced(least, direction, layer)
+  claim every id: PieceId {
+    if grid.lies_on(id, layer) { least.get(id) == free.get(id) }
+  }
+
+  clear_run_gives_way(grid, direction, free)
+  prove grid.meets_goals(Plan { listed: free }, group, direction, goals)
+  prove every id: PieceId {
+    if grid.lies_on(id, layer) { least.get(id) == free.get(id) }
+  }
+
+  shorter_run_is_clear(grid, group, direction, free, least)
+  prove every rival: Map<PieceId, Size> {
+    if grid.has_clear_run(direction, rival) and grid.keeps_up(rival, least, layer) {
+      grid.meets_goals(Plan { listed: rival }, group, direction, goals)
+    }
+  } by {
+    clear_run_gives_way(grid, direction, rival)
+  }
+}
+
 proof fn clear_run_gives_way<T: Owned>(
   grid: Grid<T>,
   direction: Direction,
