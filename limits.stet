@@ -4,6 +4,7 @@
 must only panic explicitly
 
 import ./board { PieceId }
+import ./plan as plans { Plan }
 
 // No grid is longer than this, so no gap or slide is either.
 internal const horizon = Size.max_items()
@@ -97,7 +98,7 @@ internal fn Limits.furthest(take self) -> Map<PieceId, Size> {
     if distances.has(shortest.piece) { continue }
 
     // The limits would let all the pieces that are left go this far, so the sums below fit.
-    prove all.allow(Plan { listed: distances, others: shortest.distance })
+    prove all.allow(Plan.padded(distances, others: shortest.distance))
     prove shortest.distance <= horizon
     distances[shortest.piece] = shortest.distance
     led = followers.swap_remove(shortest.piece) else []
@@ -120,32 +121,6 @@ internal fn Limits.furthest(take self) -> Map<PieceId, Size> {
 }
 
 // The claims are written in terms of these definitions, which are never compiled.
-
-// A distance for every piece, which is the listed one or else that of the others. The pieces that
-// are pushed go one step beyond it. A mirrored plan has each fall that far short of the horizon.
-internal spec data Plan {
-  listed: Map<PieceId, Size>,
-  others: Size = 0,
-  pushed: List<PieceId> = [],
-  is_mirrored: Bool = false,
-}
-
-internal spec fn Plan.distance(self, id: PieceId) -> Int {
-  plain = (@listed.get(id) else @others) + if @pushed.has(id) { 1 } else { 0 }
-  if @is_mirrored { horizon - plain } else { plain }
-}
-
-internal spec fn Plan.mirrored(self) -> Plan { Plan { ..self, is_mirrored: not @is_mirrored } }
-
-internal spec fn Plan.is_within(self, distances: Map<PieceId, Size>) -> Bool {
-  every id, distance in distances { @distance(id) <= distance }
-}
-
-// Whether a plan has these distances, and sends all the other pieces at least as far.
-internal spec fn Plan.extends(self, distances: Map<PieceId, Size>) -> Bool {
-  (every id: PieceId { @distance(id) == (distances.get(id) else @others) })
-    and every _, distance in distances { distance <= @others }
-}
 
 internal spec fn Limits.allow(self, plan: Plan) -> Bool {
   (every cap in @caps.items() { plan.distance(cap.piece) <= cap.distance })

@@ -21,7 +21,8 @@ part proofs/sliding
 
 import ./board as boards { Board }
 import ./geometry
-import ./limits { Limits, Plan, horizon }
+import ./limits { Limits, horizon }
+import ./plan as plans { Plan }
 import ./shape as shapes
 
 pub type BadSize = boards.BadSize

@@ -29,7 +29,7 @@ pub fn Grid.push(edit self, id: PieceId, direction: Direction) -> List<PieceId>
 
   // This is `slide` by one cell each, but for speed it makes no Map of the distances.
   moves = Map.of(group, member => (member, @slid_pose(member, direction, 1)))
-  spec plan = Plan { listed: Map(), pushed: group }
+  spec plan = Plan.of(Map()).plus_step(group)
   proof one_step_keeps_order(self, group, direction, plan)
   proof run_has_room(self, direction, plan, moves)
   @apply(moves)

@@ -94,7 +94,8 @@ fn Grid.free_distances(self, group: [PieceId], direction: Direction) -> Map<Piec
   distances = @limits(group, direction).furthest()
 
   // A piece that the search missed could go any distance, so it missed none.
-  spec found = Plan { listed: distances, others: Size.largest() }
+  spec found = Plan.padded(distances, others: Size.largest())
+  prove @fits(found, direction, group)
   prove every id in group { distances.has(id) }
   moving = distances.filter((_, distance) => distance > 0)
   proof run_is_clear(self, found, direction, group, moving)

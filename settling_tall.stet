@@ -61,7 +61,7 @@ fn Grid.forced_distances(
     }
 
     invariant every plan: Plan {
-      limits.allow(plan) == @meets_goals(plan.mirrored(), group[..at], direction, goals)
+      limits.allow(plan) == @meets_goals(plan.short_of(horizon), group[..at], direction, goals)
     }
 
     @limit_shortfall(id, direction, goals.get(id) else 0, edit limits)
@@ -70,8 +70,8 @@ fn Grid.forced_distances(
   shortfalls = limits.furthest()
 
   // A piece that the search missed could fall short by any distance, so it missed none.
-  spec found = Plan { listed: shortfalls, others: Size.largest() }
-  prove @meets_goals(found.mirrored(), group, direction, goals)
+  spec found = Plan.padded(shortfalls, others: Size.largest())
+  prove @meets_goals(found.short_of(horizon), group, direction, goals)
   var distances = Map<PieceId, Size>()
   for id, shortfall in shortfalls {
     invariant every other: PieceId {
@@ -87,16 +87,16 @@ fn Grid.forced_distances(
   }
 
   prove every id in group {
-    Plan { listed: distances }.distance(id) == found.mirrored().distance(id)
+    Plan.of(distances).distance(id) == found.short_of(horizon).distance(id)
   }
 
   prove every rival: Map<PieceId, Size> {
-    if @meets_goals(Plan { listed: rival }, group, direction, goals) {
+    if @meets_goals(Plan.of(rival), group, direction, goals) {
       every id, distance in distances { distance <= (rival.get(id) else 0) }
     }
   } by {
-    plan = Plan { listed: rival }.mirrored()
-    prove identical(plan.mirrored(), Plan { listed: rival })
+    plan = Plan.of(rival).short_of(horizon)
+    prove @meets_goals(plan.short_of(horizon), group, direction, goals)
     prove plan.is_within(shortfalls)
   }
 
@@ -109,8 +109,8 @@ fn Grid.limit_shortfall(self, id: PieceId, direction: Direction, goal: Size, edi
   claim every plan: Plan {
     limits.allow(plan)
       == ((old limits).allow(plan)
-        and goal <= plan.mirrored().distance(id)
-        and @is_given_way(id, plan.mirrored(), direction))
+        and goal <= plan.short_of(horizon).distance(id)
+        and @is_given_way(id, plan.short_of(horizon), direction))
   }
 
   claim every other: PieceId {
@@ -164,10 +164,9 @@ spec fn Grid.just_meets_goals(
   direction: Direction,
   goals: Map<PieceId, Size>,
 ) -> Bool {
-  @meets_goals(Plan { listed: distances }, group, direction, goals)
-    and every rival: Map<PieceId, Size> {
-      if @meets_goals(Plan { listed: rival }, group, direction, goals) {
-        every id, distance in distances { distance <= (rival.get(id) else 0) }
-      }
+  @meets_goals(Plan.of(distances), group, direction, goals) and every rival: Map<PieceId, Size> {
+    if @meets_goals(Plan.of(rival), group, direction, goals) {
+      every id, distance in distances { distance <= (rival.get(id) else 0) }
     }
+  }
 }

@@ -21,7 +21,7 @@ fn Grid.slide(edit self, direction: Direction, distances: Map<PieceId, Size>) {
     moves[id] = @slid_pose(id, direction, distance)
   }
 
-  proof run_has_room(self, direction, Plan { listed: distances }, moves)
+  proof run_has_room(self, direction, Plan.of(distances), moves)
   @apply(moves)
 }
 

@@ -33,7 +33,7 @@ internal proof fn push_extends_run<T: Owned>(
 
   claim start.has_clear_run(direction, extended)
 
-  plan = Plan { listed: distances, pushed: group }
+  plan = Plan.of(distances).plus_step(group)
   prove every from: Cell {
     every to: Cell {
       if start.at(from) is :piece(_)

@@ -112,7 +112,7 @@ proof fn comes_to_rest<T: Owned>(
       every id in group { not after.lies_on(id, layer) }
     }
   } by {
-    plan = Plan { listed: distances, pushed: group }
+    plan = Plan.of(distances).plus_step(group)
     prove every cell: Cell {
       if before.at(cell) is :piece(_) {
         before.stays_behind(cell, before.stop_ahead(cell, direction), plan, direction)
@@ -147,7 +147,7 @@ proof fn step_is_clear<T: Owned>(
   require before.has_clear_run(direction, distances) and after.can_slide(group, direction)
   require before.at(from) is :piece(_) and before.at(to) != :empty
   require to.is_ahead_of(from, direction)
-  claim before.stays_behind(from, to, Plan { listed: distances, pushed: group }, direction)
+  claim before.stays_behind(from, to, Plan.of(distances).plus_step(group), direction)
 
   occupant_slides(before, after, direction, distances, from)
   occupant_slides(before, after, direction, distances, to)

@@ -28,7 +28,7 @@ proof fn least_run_settles_layer<T: Owned>(
   }
 
   clear_run_gives_way(grid, direction, free)
-  prove grid.meets_goals(Plan { listed: free }, group, direction, goals)
+  prove grid.meets_goals(Plan.of(free), group, direction, goals)
   prove every id: PieceId {
     if grid.lies_on(id, layer) { least.get(id) == free.get(id) }
   }
@@ -36,7 +36,7 @@ proof fn least_run_settles_layer<T: Owned>(
   shorter_run_is_clear(grid, group, direction, free, least)
   prove every rival: Map<PieceId, Size> {
     if grid.has_clear_run(direction, rival) and grid.keeps_up(rival, least, layer) {
-      grid.meets_goals(Plan { listed: rival }, group, direction, goals)
+      grid.meets_goals(Plan.of(rival), group, direction, goals)
     }
   } by {
     clear_run_gives_way(grid, direction, rival)
@@ -49,7 +49,7 @@ proof fn clear_run_gives_way<T: Owned>(
   distances: Map<PieceId, Size>,
 ) {
   require grid.has_clear_run(direction, distances)
-  claim every id: PieceId { grid.is_given_way(id, Plan { listed: distances }, direction) }
+  claim every id: PieceId { grid.is_given_way(id, Plan.of(distances), direction) }
 }
 
 // Pieces that go no further than in a clear run meet no wall, so they need only be given way.
@@ -62,10 +62,10 @@ proof fn shorter_run_is_clear<T: Owned>(
 ) {
   require grid.is_self_contained(group, direction) and grid.has_clear_run(direction, longer)
   require every id, distance in distances { group.has(id) and distance <= (longer.get(id) else 0) }
-  require every id in group { grid.is_given_way(id, Plan { listed: distances }, direction) }
+  require every id in group { grid.is_given_way(id, Plan.of(distances), direction) }
   claim grid.has_clear_run(direction, distances)
 
-  plan = Plan { listed: distances }
+  plan = Plan.of(distances)
   prove every cell: Cell {
     if grid.at(cell) is :piece(id) and group.has(id) {
       grid.stays_behind(cell, grid.stop_ahead(cell, direction), plan, direction)
