@@ -81,8 +81,6 @@ pub fn Grid.push_group(self, id: PieceId, direction: Direction) -> List<PieceId>
       if before.has(other) or ahead.has(other) { group.has(other) }
     }
 
-    prove every member in before[..next] { @has_way(member, direction, group) }
-    prove @has_way(before[next], direction, group)
     next += 1
   }
 

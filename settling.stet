@@ -93,9 +93,11 @@ fn Grid.free_distances(self, group: [PieceId], direction: Direction) -> Map<Piec
 
   distances = @limits(group, direction).furthest()
 
-  // A piece that the search missed could go any distance, so it missed none.
+  // The pieces that the search missed could go any distance.
   spec found = Plan.padded(distances, others: Size.largest())
   prove @fits(found, direction, group)
+
+  // None can, so it missed none.
   prove every id in group { distances.has(id) }
   moving = distances.filter((_, distance) => distance > 0)
   proof run_is_clear(self, found, direction, group, moving)

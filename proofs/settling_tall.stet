@@ -28,7 +28,6 @@ proof fn least_run_settles_layer<T: Owned>(
   }
 
   clear_run_gives_way(grid, direction, free)
-  prove grid.meets_goals(Plan.of(free), group, direction, goals)
   prove every id: PieceId {
     if grid.lies_on(id, layer) { least.get(id) == free.get(id) }
   }
@@ -38,8 +37,6 @@ proof fn least_run_settles_layer<T: Owned>(
     if grid.has_clear_run(direction, rival) and grid.keeps_up(rival, least, layer) {
       grid.meets_goals(Plan.of(rival), group, direction, goals)
     }
-  } by {
-    clear_run_gives_way(grid, direction, rival)
   }
 }
 
