@@ -175,7 +175,14 @@ fn Grid.apply(edit self, moves: Map<PieceId, Pose>) {
     }
 
     set_pose(edit @pieces, id, pose)
-    @board.fill(piece_in(@pieces, id).cells(), :piece(id))
+    cells = piece_in(@pieces, id).cells()
+
+    // These steps spare the prover a long search.
+    prove identical(@pieces[id].shape, (old @pieces)[id].shape) and @pieces[id].pose == pose
+    prove every cell: Cell { cells.has(cell) == (old self).would_cover(moves, id, cell) }
+    prove @board.holds(@pieces[id].shape, pose)
+    prove every cell in cells { @board.contains(cell) }
+    @board.fill(cells, :piece(id))
   }
 }
 
