@@ -29,6 +29,13 @@ pub fn Grid.push(edit self, id: PieceId, direction: Direction) -> List<PieceId>
 
   // This is `slide` by one cell each, but for speed it makes no Map of the distances.
   moves = Map.of(group, member => (member, @slid_pose(member, direction, 1)))
+
+  // These two steps spare the prover a long search.
+  prove every other: PieceId { moves.has(other) == group.has(other) }
+  prove every other, to in moves {
+    @pieces.has(other) and is_slid(to, @pieces[other].pose, direction, 1)
+  }
+
   spec plan = Plan.of(Map()).plus_step(group)
   proof one_step_keeps_order(self, group, direction, plan)
   proof run_has_room(self, direction, plan, moves)

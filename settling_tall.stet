@@ -34,7 +34,18 @@ fn Grid.distances_on(self, layer: Int, distances: Map<PieceId, Size>) -> Map<Pie
     result.get(id) == if @lies_on(id, layer) { distances.get(id) } else { none }
   }
 
-  distances.filter((id, _) => piece_in(@pieces, id).has_cell_on(layer))
+  // A `filter` would do, but its proof takes a long search, which a caller's release can lose.
+  var kept = Map<PieceId, Size>()
+  for id, distance in distances {
+    invariant every other: PieceId {
+      kept.get(other)
+        == if @lies_on(other, layer) and not _rest.has(other) { distances.get(other) } else { none }
+    }
+
+    if piece_in(@pieces, id).has_cell_on(layer) { kept[id] = distance }
+  }
+
+  kept
 }
 
 // Returns the least that each piece of a group has to go, if some are to reach their goals. Those

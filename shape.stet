@@ -20,9 +20,7 @@ pub type Shape {
 }
   claim @points.size > 0
   claim every point in @points { 0 <= point.x < @width and 0 <= point.y < @height }
-  claim every j in 0..@points.size {
-    every i in 0..j { reads_before(@points[i], @points[j]) }
-  }
+  claim are_in_reading_order(@points)
   // A square touches each side of the bounding box.
   claim any point in @points { point.x == 0 }
   claim any point in @points { point.y == 0 }
@@ -31,7 +29,7 @@ pub type Shape {
   claim if @levels == 1 {
     @stacked.is_empty()
   } else {
-    are_in_order(@stacked)
+    are_in_level_order(@stacked)
       and fill_out(@stacked, @width, @height, @levels)
       and is_outline(@points, @stacked)
   }
@@ -75,7 +73,7 @@ pub fn Shape.of(points: [Point]) -> Shape fails ShapeError {
   (left, width) = span(points.map(point => point.x))
   (top, height) = span(points.map(point => point.y))
   shifted = in_reading_order(points.map(point => Point(point.x - left, point.y - top)))
-  prove are_shifted(on_first_level(shifted), on_first_level(points), Square(left, top, 0))
+  proof shifted_points_are_shifted(shifted, points, Point(left, top))
   Shape { points: shifted, width, height }
 }
 
@@ -110,25 +108,39 @@ fn Shape.in_box(take squares: List<Square>, width: Size, height: Size, levels: S
   }
 
   // For speed, a flat shape's squares aren't sorted, since it keeps only its points.
-  if levels > 1 {
-    squares.sort_by(square => (square.level, square.y, square.x))
-    squares.dedup()
-    prove are_in_order(squares)
+  if levels == 1 {
+    flat = Shape { points: outline_of(squares), width, height }
+    proof outline_has_flat_squares(flat, squares)
+    return flat
   }
 
-  prove every square: Square { squares.has(square) == (old squares).has(square) }
-  prove fill_out(squares, width, height, levels)
-  points = in_reading_order(squares.map(square => square.point()))
-  prove is_outline(points, squares)
-  Shape { points, width, height, levels, stacked: if levels == 1 { [] } else { squares } }
+  spec given = squares
+  stacked = in_level_order(squares)
+  proof same_squares_fill_out(given, stacked, width, height, levels)
+  Shape { points: outline_of(stacked), width, height, levels, stacked }
 }
 
-// Sorts some points, and drops any repeats.
+// Returns how some squares look from above.
+fn outline_of(squares: [Square]) -> List<Point> {
+  claim is_outline(result, squares) and are_in_reading_order(result)
+
+  in_reading_order(squares.map(square => square.point()))
+}
+
+// Sorts some squares, and drops any repeats.
+fn in_level_order(take squares: List<Square>) -> List<Square> {
+  claim every square: Square { result.has(square) == (old squares).has(square) }
+  claim are_in_level_order(result)
+
+  squares.sort_by(square => (square.level, square.y, square.x))
+  squares.dedup()
+  squares
+}
+
+// The same for points.
 fn in_reading_order(take points: List<Point>) -> List<Point> {
   claim every point: Point { result.has(point) == (old points).has(point) }
-  claim every j in 0..result.size {
-    every i in 0..j { reads_before(result[i], result[j]) }
-  }
+  claim are_in_reading_order(result)
 
   points.sort_by(point => (point.y, point.x))
   points.dedup()
@@ -326,7 +338,13 @@ spec fn comes_before(a: Square, b: Square) -> Bool {
   a.level < b.level or (a.level == b.level and reads_before(a.point(), b.point()))
 }
 
-spec fn are_in_order(squares: [Square]) -> Bool {
+spec fn are_in_reading_order(points: [Point]) -> Bool {
+  every j in 0..points.size {
+    every i in 0..j { reads_before(points[i], points[j]) }
+  }
+}
+
+spec fn are_in_level_order(squares: [Square]) -> Bool {
   every j in 0..squares.size {
     every i in 0..j { comes_before(squares[i], squares[j]) }
   }
