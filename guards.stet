@@ -14,6 +14,11 @@ fn piece_in(pieces: Map<PieceId, Piece>, id: PieceId) -> read Piece {
 
 fn set_pose(edit pieces: Map<PieceId, Piece>, id: PieceId, pose: Pose) {
   proved require pieces.has(id) and pose.cannot_overflow()
+  claim every each: PieceId { pieces.has(each) == (old pieces).has(each) }
+  claim every each, was in old pieces {
+    identical(pieces[each].shape, was.shape)
+      and pieces[each].pose == if each == id { pose } else { was.pose }
+  }
 
   pieces[id].pose = pose
 }

@@ -184,6 +184,9 @@ fn Grid.apply(edit self, moves: Map<PieceId, Pose>) {
     prove every cell in cells { @board.contains(cell) }
     @board.fill(cells, :piece(id))
   }
+
+  // So does this one.
+  prove every id, was in old @pieces { @board.holds(was.shape, moves.get(id) else was.pose) }
 }
 
 // The claims are written in terms of these definitions, which are never compiled.
