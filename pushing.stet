@@ -83,7 +83,6 @@ pub fn Grid.push_group(self, id: PieceId, direction: Direction) -> List<PieceId>
       if other != id and others.add(other) { group.push(other) }
     }
 
-    prove before.is_prefix_of(group)
     prove every other: PieceId {
       if before.has(other) or ahead.has(other) { group.has(other) }
     }

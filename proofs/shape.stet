@@ -26,9 +26,8 @@ proof fn same_squares_fill_out(
   require every square: Square { same.has(square) == squares.has(square) }
   claim fill_out(same, width, height, levels)
 
-  // These steps spare the prover a long search.
+  // This step spares the prover a long search.
   prove every square in squares { same.has(square) }
-  prove every square in same { squares.has(square) }
 }
 
 // Points that are shifted still are when they're put on a level.
