@@ -13,9 +13,9 @@
 
 ## Other rules that a user would notice
 - A level outside the grid's layers meets the edge.
-- When several things are in the way of a move or a push, the failure names the first one found. Simultaneous moves are checked in the order that they're given.
-- A game with its own pivots for a rotation works out the new pose, and moves the piece there.
-- Pinning a pinned piece, or unpinning one that isn't, does nothing.
-- Margins are dropped from a shape as a whole, and not level by level. An empty level between two others is kept, but doesn't count as a cell on a layer that's settled.
+- If several simultaneous moves can't be made, the failure is for the first that's given. Two pieces that want the same cell are named only if nothing else is wrong.
+- Pinning a pinned piece, unpinning one that isn't, or unblocking a cell that isn't blocked does nothing.
+- The message for a pinned piece that's pushed reads "piece 0 can't move: it's pinned".
+- An empty level between two others is kept, but doesn't count as a cell on a layer that's settled.
 - Settling a layer that the grid doesn't have moves nothing.
 - The message for a stray mark in a picture shows one from ! to ~ in quotes, and any other as U+ and its code in at least four capital hex digits. The failure carries the mark itself.
