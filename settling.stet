@@ -64,8 +64,8 @@ fn Grid.pieces_on(self, layer: Int) -> (List<PieceId>, Bool) {
   var ids = List<PieceId>(), is_flat = true
   for id, piece in @pieces {
     if not piece.has_cell_on(layer) { continue }
-    ids.push(id)
     if piece.shape.levels > 1 { is_flat = false }
+    ids.push(id)
   }
 
   (ids, is_flat)
